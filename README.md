@@ -1,0 +1,3 @@
+# bandit
+
+A Stet package that learns which options pay best when each also uses up scarce resources. SPEC.md describes it.
