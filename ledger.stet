@@ -1,0 +1,105 @@
+// The books: what each resource has spent, reserved and left, and which choices are still pending.
+// They're kept in whole units, and know nothing of rewards or prices.
+
+must only panic explicitly
+
+pub type Units = Int where it >= 0
+
+pub data Balance { budget: Units, spent: Units, reserved: Units, remaining: Units }
+
+// Stands for one reservation. It's plain data, so it can travel with the work that it pays for.
+pub data Ticket { number: Int }
+
+pub type Ledger {
+  pub readonly balances: List<Balance>,
+  // The most that each option can use of each resource.
+  pub readonly worst_cases: List<List<Units>>,
+  // The option that each unsettled ticket was issued for.
+  pub readonly pending: Map<Int, Size>,
+  // Tickets are numbered from 0, and a number is never used again.
+  pub readonly issued: Units,
+}
+  claim every balance in @balances {
+    balance.spent + balance.reserved + balance.remaining == balance.budget
+  }
+
+  claim every worst_case in @worst_cases { worst_case.size == @balances.size }
+  claim every number, option in @pending { 0 <= number < @issued and option < @worst_cases.size }
+
+  // The reserved units are exactly the worst cases of the pending tickets.
+  claim every resource, balance in @balances {
+    balance.reserved == @pending.values().sum(option => units_held(@worst_cases, option, resource))
+  }
+
+pub fn Ledger.new(budgets: [Units], take worst_cases: List<List<Units>>) -> Ledger {
+  require worst_cases.all(worst_case => worst_case.size == budgets.size)
+  claim result.issued == 0 and result.pending.is_empty() and result.worst_cases == old worst_cases
+  claim result.balances.size == budgets.size
+  claim every resource, budget in budgets {
+    result.balances[resource] == Balance { budget, spent: 0, reserved: 0, remaining: budget }
+  }
+
+  balances = budgets.map(budget => Balance { budget, spent: 0, reserved: 0, remaining: budget })
+  Ledger { balances, worst_cases, pending: Map(), issued: 0 }
+}
+
+// Returns the first resource that can't cover the option's worst case, if there is one.
+pub fn Ledger.shortage(self, option: Size) -> Size? {
+  require option < @worst_cases.size
+  claim (result is none) == fits(@worst_cases[option], @balances)
+  claim if result is some(resource) {
+    resource < @balances.size and @worst_cases[option][resource] > @balances[resource].remaining
+  }
+
+  for resource, balance in @balances {
+    if @worst_cases[option][resource] > balance.remaining { return resource }
+  }
+
+  none
+}
+
+// Sets the option's worst case aside, until the ticket is settled.
+pub fn Ledger.reserve(edit self, option: Size) -> Ticket {
+  require option < @worst_cases.size and @shortage(option) is none and @issued < Int.max_value()
+  claim result.number == old @issued and @issued == old @issued + 1
+  claim @worst_cases == old @worst_cases
+  claim is_reserved(old @balances, @balances, @worst_cases[option])
+  claim @pending.get(result.number) == option
+  claim every other: Int {
+    other == result.number or @pending.get(other) == (old @pending).get(other)
+  }
+
+  for resource, edit balance in @balances {
+    balance.remaining -= @worst_cases[option][resource]
+    balance.reserved += @worst_cases[option][resource]
+  }
+
+  ticket = Ticket { number: @issued }
+  @pending[ticket.number] = option
+  @issued += 1
+  ticket
+}
+
+// The claims are written in terms of these definitions, which are never compiled.
+
+spec fn units_held(worst_cases: [List<Units>], option: Int, resource: Int) -> Int {
+  claim result >= 0
+
+  worst_case = worst_cases.get(option) else return 0
+  worst_case.get(resource) else 0
+}
+
+pub spec fn fits(units: [Units], balances: [Balance]) -> Bool {
+  units.size == balances.size
+    and every resource, balance in balances { units[resource] <= balance.remaining }
+}
+
+// Whether exactly these units moved from remaining to reserved.
+pub spec fn is_reserved(before: [Balance], after: [Balance], units: [Units]) -> Bool {
+  after.size == before.size and units.size == before.size and every resource, was in before {
+    after[resource].budget == was.budget
+      and after[resource].spent == was.spent
+      and after[resource].reserved == was.reserved + units[resource]
+      and after[resource].remaining == was.remaining - units[resource]
+  }
+}
