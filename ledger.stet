@@ -10,6 +10,26 @@ pub data Balance { budget: Units, spent: Units, reserved: Units, remaining: Unit
 // Stands for one reservation. It's plain data, so it can travel with the work that it pays for.
 pub data Ticket { number: Int }
 
+// Why a ticket wasn't settled. A `resource` is a position in the list of resources.
+pub type Refusal =
+  | unknown_ticket
+  | already_settled
+  | wrong_resource_count
+  | negative_use(resource: Int)
+  | over_worst_case(resource: Int)
+
+Refusal is Shown {
+  fn text(self) -> Text {
+    match self {
+      :unknown_ticket => "that ticket was never issued"
+      :already_settled => "that ticket has already been settled"
+      :wrong_resource_count => "the use has to have one amount for each resource"
+      :negative_use(resource) => "the use of resource {resource} is negative"
+      :over_worst_case(resource) => "the use of resource {resource} is over the option's worst case"
+    }
+  }
+}
+
 pub type Ledger {
   pub readonly balances: List<Balance>,
   // The most that each option can use of each resource.
@@ -80,6 +100,49 @@ pub fn Ledger.reserve(edit self, option: Size) -> Ticket {
   ticket
 }
 
+// Returns the option that a pending ticket was issued for.
+pub fn Ledger.option_of(self, ticket: Ticket) -> Size fails Refusal {
+  @pending.get(ticket.number) else {
+    fail if 0 <= ticket.number < @issued { Refusal.already_settled } else { Refusal.unknown_ticket }
+  }
+}
+
+// Spends what was used and releases the rest of the reservation. Returns the ticket's option.
+pub fn Ledger.settle(edit self, ticket: Ticket, used: [Int]) -> Size fails Refusal {
+  claim succeeds == (old self).can_settle(ticket, used)
+  claim if (old self).is_settled(ticket) { fails :already_settled }
+  claim if fails { identical(self, old self) }
+  claim if succeeds {
+    (old @pending).get(ticket.number) == result
+      and is_spent(old @balances, @balances, @worst_cases[result], used)
+      and @is_settled(ticket)
+  }
+
+  claim @issued == old @issued and @worst_cases == old @worst_cases
+  claim every other: Int {
+    other == ticket.number or @pending.get(other) == (old @pending).get(other)
+  }
+
+  option = @option_of(ticket)
+  held = @worst_cases[option]
+  if used.size != held.size { fail :wrong_resource_count }
+  for resource, units in used {
+    if units < 0 { fail :negative_use(resource) }
+
+    // The excess may have been promised to another pending ticket.
+    if units > held[resource] { fail :over_worst_case(resource) }
+  }
+
+  @pending.swap_remove(ticket.number)
+  for resource, edit balance in @balances {
+    balance.reserved -= held[resource]
+    balance.spent += used[resource]
+    balance.remaining += held[resource] - used[resource]
+  }
+
+  option
+}
+
 // The claims are written in terms of these definitions, which are never compiled.
 
 spec fn units_held(worst_cases: [List<Units>], option: Int, resource: Int) -> Int {
@@ -102,4 +165,29 @@ pub spec fn is_reserved(before: [Balance], after: [Balance], units: [Units]) -> 
       and after[resource].reserved == was.reserved + units[resource]
       and after[resource].remaining == was.remaining - units[resource]
   }
+}
+
+// Whether the held units left reserved, with the used ones going to spent and the rest to
+// remaining.
+pub spec fn is_spent(before: [Balance], after: [Balance], held: [Units], used: [Int]) -> Bool {
+  after.size == before.size
+    and held.size == before.size
+    and used.size == before.size
+    and every resource, was in before {
+      after[resource].budget == was.budget
+        and after[resource].spent == was.spent + used[resource]
+        and after[resource].reserved == was.reserved - held[resource]
+        and after[resource].remaining == was.remaining + held[resource] - used[resource]
+    }
+}
+
+pub spec fn Ledger.is_settled(self, ticket: Ticket) -> Bool {
+  0 <= ticket.number < @issued and not @pending.has(ticket.number)
+}
+
+// Whether the ticket is pending, and the use is within its option's worst case.
+pub spec fn Ledger.can_settle(self, ticket: Ticket, used: [Int]) -> Bool {
+  @pending.get(ticket.number) is some(option)
+    and used.size == @balances.size
+    and every resource, units in used { 0 <= units <= units_held(@worst_cases, option, resource) }
 }
