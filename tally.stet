@@ -1,0 +1,70 @@
+// A running summary of some observed numbers, with optimistic bounds on their true mean.
+
+must only panic explicitly
+
+// The sums are in multiples of the peak, so that no finite observation can overflow them.
+pub type Tally {
+  pub readonly count: F64 = 0.0,
+  // The largest magnitude that has been observed.
+  pub readonly peak: F64 = 0.0,
+  sum: F64 = 0.0,
+  sum_of_squares: F64 = 0.0,
+}
+
+pub fn Tally.new() -> Tally { Tally {} }
+
+// The value has to be finite.
+pub fn Tally.add(edit self, value: F64) {
+  @count += 1.0
+  if value == 0.0 { return }
+  if value.abs() > @peak {
+    shrink = @peak / value.abs()
+    @sum *= shrink
+    @sum_of_squares *= shrink * shrink
+    @peak = value.abs()
+  }
+
+  relative = value / @peak
+  @sum += relative
+  @sum_of_squares += relative * relative
+}
+
+pub fn Tally.mean(self) -> F64? {
+  if @count == 0.0 { none } else { @sum / @count * @peak }
+}
+
+// The highest that the true mean could plausibly be, in multiples of `scale`, which stands for the
+// largest value that might turn up and is at least the peak. `samples` and `trials` are as in
+// `doubt`.
+pub fn Tally.upper_bound(self, scale: F64, samples: F64, trials: F64) -> F64 {
+  weight = doubt(samples, trials)
+  (@mean() else 0.0) / scale + @sampling_error(weight) * (@peak / scale) + weight
+}
+
+// The lowest that the true mean could plausibly be, for values that are never negative. It
+// approaches zero without reaching it, since no price could hold back an option that looked free.
+pub fn Tally.lower_bound(self, trials: F64) -> F64? {
+  mean = try @mean()
+  if mean == 0.0 { return 0.0 }
+  weight = doubt(@count, trials)
+  margin = (@sampling_error(weight) + weight) * @peak
+  mean * (mean / (mean + margin))
+}
+
+// The variance term of an empirical Bernstein bound, in multiples of the peak.
+fn Tally.sampling_error(self, weight: F64) -> F64 {
+  if @count == 0.0 { return 0.0 }
+  mean = @sum / @count
+
+  // Rounding can take a variance of zero just below it.
+  variance = max(@sum_of_squares / @count - mean * mean, 0.0)
+  (2.0 * variance * weight).sqrt()
+}
+
+// How much benefit of the doubt an option gets, when it has had `samples` of all the `trials`. It
+// grows while the option is left alone, so that early bad luck isn't final. No samples count as
+// half of one, which puts an untried option ahead of the rest.
+fn doubt(samples: F64, trials: F64) -> F64 {
+  counted = max(samples, 0.5)
+  (max(trials, 1.0) / counted).log1p() / counted
+}
