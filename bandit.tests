@@ -1,0 +1,79 @@
+fn one_resource(rounds: Int, budget: Int, worst_cases: [Int]) -> Bandit {
+  Bandit(Plan {
+    rounds,
+    resources: [Resource { name: "cents", budget }],
+    options: worst_cases.map(units => Option { name: "up to {units}", worst_case: [units] }),
+  })
+}
+
+fn Bandit.next_offer(edit self) -> Offer {
+  :offer(offer) = @choose() else panic("expected an offer")
+  offer
+}
+
+test "an offer reserves its worst case, and its report settles that once" {
+  var bandit = one_resource(5, 100, [10])
+  offer = bandit.next_offer()
+  expect offer.option == 0 and offer.name == "up to 10"
+  expect bandit.balances() == [Balance { budget: 100, spent: 0, reserved: 10, remaining: 90 }]
+
+  bandit.report(offer.ticket, 1.0, [7])
+  expect bandit.report(offer.ticket, 1.0, [7]) fails :already_settled
+  expect bandit.balances() == [Balance { budget: 100, spent: 7, reserved: 0, remaining: 93 }]
+}
+
+test "an option isn't offered while pending choices hold the units that it needs" {
+  var bandit = one_resource(3, 15, [10])
+  first = bandit.next_offer()
+  expect bandit.choose() == :pass(:nothing_fits)
+  bandit.report(first.ticket, 1.0, [5])
+  expect bandit.next_offer().ticket != first.ticket
+}
+
+test "a pass uses up a round, and reports still count after the last one" {
+  var bandit = one_resource(2, 10, [10])
+  offer = bandit.next_offer()
+  expect bandit.choose() == :pass(:nothing_fits)
+  expect bandit.choose() fails NoRoundsLeft {}
+  bandit.report(offer.ticket, 1.0, [4])
+  expect bandit.rounds_left == 0 and bandit.balances()[0].spent == 4
+}
+
+test "a reward that isn't finite is refused, and the ticket stays pending" {
+  var bandit = one_resource(1, 10, [10])
+  ticket = bandit.next_offer().ticket
+  expect bandit.report(ticket, each(F64.nan(), F64.infinity()), [1]) fails RewardNotFinite {}
+  bandit.report(ticket, -F64.max_value(), [1])
+}
+
+test "a batch with no reports yet is spread over the options" {
+  var bandit = one_resource(30, 1000, [1, 2, 3]), picks = [0, 0, 0]
+  for _ in 0..30 { picks[bandit.next_offer().option] += 1 }
+  expect picks == [10, 10, 10]
+}
+
+test "with plenty of everything, it settles on the option that pays best" {
+  var bandit = one_resource(1000, 10_000, [1, 2, 3]), picks = [0, 0, 0]
+  for _ in 0..1000 {
+    offer = bandit.next_offer()
+    picks[offer.option] += 1
+    bandit.report(offer.ticket, [2.0, 5.0, 3.0][offer.option], [1])
+  }
+
+  expect picks[1] > 950
+}
+
+test "it passes rather than keep losing" {
+  var bandit = one_resource(1000, 10_000, [1]), offers = 0
+  for _ in 0..1000 {
+    match bandit.choose() {
+      :offer(offer) => {
+        offers += 1
+        bandit.report(offer.ticket, -1.0, [1])
+      }
+      :pass(reason) => expect reason == :not_worthwhile
+    }
+  }
+
+  expect 1 < offers < 10
+}
