@@ -75,7 +75,7 @@ pub fn Bandit.new(plan: Plan) -> Bandit fails InvalidPlan {
 // Plays one round. An offer's worst case stays reserved until its ticket is settled.
 pub fn Bandit.choose(edit self) -> Choice fails NoRoundsLeft {
   if @rounds_left == 0 { fail NoRoundsLeft {} }
-  pick = @learner.pick(@books)
+  pick = @learner.pick(@books, @rounds_left)
   @rounds_left -= 1
   match pick {
     :option(option) => {
@@ -91,7 +91,7 @@ pub fn Bandit.report(edit self, ticket: Ticket, reward: F64, used: [Int])
     fails Refusal | RewardNotFinite {
   if not reward.is_finite() { fail RewardNotFinite {} }
   option = @books.settle(ticket, used)
-  @learner.learn(option, reward)
+  @learner.learn(option, reward, used)
 }
 
 // Each resource's units, in the plan's order.

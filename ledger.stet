@@ -52,7 +52,7 @@ pub type Ledger {
   }
 
 pub fn Ledger.new(budgets: [Units], take worst_cases: List<List<Units>>) -> Ledger {
-  require worst_cases.all(worst_case => worst_case.size == budgets.size)
+  proved require every worst_case in worst_cases { worst_case.size == budgets.size }
   claim result.issued == 0 and result.pending.is_empty() and result.worst_cases == old worst_cases
   claim result.balances.size == budgets.size
   claim every resource, budget in budgets {
@@ -80,7 +80,8 @@ pub fn Ledger.shortage(self, option: Size) -> Size? {
 
 // Sets the option's worst case aside, until the ticket is settled.
 pub fn Ledger.reserve(edit self, option: Size) -> Ticket {
-  require option < @worst_cases.size and @shortage(option) is none and @issued < Int.max_value()
+  proved require option < @worst_cases.size and fits(@worst_cases[option], @balances)
+  proved require @issued < Int.max_value()
   claim result.number == old @issued and @issued == old @issued + 1
   claim @worst_cases == old @worst_cases
   claim is_reserved(old @balances, @balances, @worst_cases[option])

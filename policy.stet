@@ -1,20 +1,27 @@
-// Learns what each option pays, and picks the most promising one that fits. It only reads the
-// ledger, so a poor estimate can cost some reward but can't break a budget.
+// Learns what each option pays and uses, and picks the one that looks best at the current prices.
+// It only reads the ledger, so a poor estimate can cost some reward but can't break a budget.
 
 must only panic explicitly
 
 import ./ledger { Ledger, fits }
-import ./tally { Tally }
+import ./pacer { Pacer, Progress }
+import ./tally { Tally, doubt }
 
-// What's known about one option.
-type Arm { reward: Tally, pending: F64 = 0.0 }
+// What's known about one option. `optimism` is worked out again at the start of each round.
+type Arm { reward: Tally, uses: List<Tally>, pending: F64 = 0.0, optimism: F64 = 0.0 }
 
-pub type Policy { arms: List<Arm>, trials: F64 = 0.0 }
+pub type Policy {
+  arms: List<Arm>,
+  pacers: List<Pacer>,
+  // The rounds that could have taught something, which leaves out those that supplies ruled out.
+  trials: F64 = 0.0,
+}
+  claim every arm in @arms { arm.uses.size == @pacers.size }
 
 pub type Pass =
   // No option's worst case fits what remains. Settling a pending ticket may change that.
   | nothing_fits
-  // Some option fits, but none is likely to pay more than it costs.
+  // Some option fits, but none is likely to pay more than it costs at the current prices.
   | not_worthwhile
 
 pub type Pick = option(Size) | pass(Pass)
@@ -22,11 +29,13 @@ pub type Pick = option(Size) | pass(Pass)
 pub fn Policy.new(ledger: Ledger) -> Policy {
   claim result.is_for(ledger)
 
-  Policy { arms: ledger.worst_cases.map(_ => Arm { reward: Tally() }) }
+  untried = Arm { reward: Tally(), uses: ledger.balances.map(_ => Tally()) }
+  Policy { arms: ledger.worst_cases.map(_ => untried), pacers: ledger.balances.map(_ => Pacer()) }
 }
 
-// Plays one round. The caller has to reserve the option that's picked.
-pub fn Policy.pick(edit self, ledger: Ledger) -> Pick {
+// Plays one round, which `rounds_left` includes. The caller has to reserve the option that's
+// picked.
+pub fn Policy.pick(edit self, ledger: Ledger, rounds_left: Int) -> Pick {
   require @is_for(ledger)
   claim @is_for(ledger)
   claim if result is :option(option) {
@@ -36,22 +45,57 @@ pub fn Policy.pick(edit self, ledger: Ledger) -> Pick {
   claim (result == :pass(:nothing_fits))
     == every worst_case in ledger.worst_cases { not fits(worst_case, ledger.balances) }
 
-  pick = best_that_fits(@optimistic_rewards(), ledger)
-  if pick is :option(option) { @arms[option].pending += 1.0 }
-  @trials += 1.0
+  // A pending pick counts as a sample, or a whole batch would go to the least known option.
+  for edit arm in @arms {
+    arm.optimism = doubt(arm.reward.count + arm.pending, @trials)
+  }
+
+  for resource in 0..@pacers.size {
+    progress = @progress(ledger, resource)
+    @pacers[resource].start_round(progress, rounds_left)
+  }
+
+  scale = @reward_scale()
+  rewards = @arms.map(arm => arm.reward.upper_bound(scale, arm.optimism))
+  top_reward = if best_that_fits(rewards, ledger) is :option(option) {
+    rewards[option]
+  } else {
+    0.0
+  }
+
+  scores =
+    List.filled_by(rewards.size, option => rewards[option] - top_reward * @cost(ledger, option))
+
+  pick = best_that_fits(scores, ledger)
+  match pick {
+    :option(option) => {
+      @arms[option].pending += 1.0
+      @trials += 1.0
+    }
+    // If everything looks like a loss, doubt has to keep growing, or nothing would be tried again.
+    :pass(:not_worthwhile) => if top_reward == 0.0 { @trials += 1.0 }
+    :pass(:nothing_fits) => {}
+  }
+
   pick
 }
 
 // Records the outcome of a pending pick.
-pub fn Policy.learn(edit self, option: Size, reward: F64) {
-  require option < @arms.size
+pub fn Policy.learn(edit self, option: Size, reward: F64, used: [Int]) {
+  require option < @arms.size and used.size == @pacers.size
 
   edit arm = @arms[option]
   arm.pending -= 1.0
   arm.reward.add(reward)
+  for resource, units in used {
+    arm.uses[resource].add(F64(units))
+    @pacers[resource].note_use(F64(units))
+  }
 }
 
-pub fn Policy.is_for(self, ledger: Ledger) -> Bool { @arms.size == ledger.worst_cases.size }
+pub fn Policy.is_for(self, ledger: Ledger) -> Bool {
+  @arms.size == ledger.worst_cases.size and @pacers.size == ledger.balances.size
+}
 
 // Rewards have no stated range, so they're measured against the largest that any option has paid.
 fn Policy.reward_scale(self) -> F64 {
@@ -60,10 +104,53 @@ fn Policy.reward_scale(self) -> F64 {
   if peak > 0.0 { peak } else { 1.0 }
 }
 
-// A pending pick counts as a sample, or a whole batch would go to the least known option.
-fn Policy.optimistic_rewards(self) -> List<F64> {
-  scale = @reward_scale()
-  @arms.map(arm => arm.reward.upper_bound(scale, arm.reward.count + arm.pending, @trials))
+fn Policy.progress(self, ledger: Ledger, resource: Size) -> Progress {
+  require @is_for(ledger) and resource < @pacers.size
+
+  balance = ledger.balances[resource]
+  var used = F64(balance.spent), least_use = 1.0, largest_use = 1.0
+
+  // The last units can't be spent, since an option needs room for more than it's expected to use.
+  var stranded = F64(balance.remaining)
+  for option, arm in @arms {
+    worst = F64(ledger.worst_cases[option][resource])
+    if worst == 0.0 { continue }
+    expected = arm.uses[resource].mean() else worst
+    used += arm.pending * expected
+    stranded = min(stranded, worst - expected)
+    if arm.reward.count + arm.pending > 0.0 { largest_use = max(largest_use, expected) }
+
+    hoped = @optimistic_use(ledger, option, resource)
+    if hoped > 0.0 { least_use = min(least_use, hoped) }
+  }
+
+  Progress { used, usable: F64(balance.remaining) - stranded, least_use, largest_use }
+}
+
+// An option with no reports is taken to use half of what recent choices did. Its worst case may be
+// far too gloomy, and if it looked free, trying many options could empty a budget at once.
+fn Policy.optimistic_use(self, ledger: Ledger, option: Size, resource: Size) -> F64 {
+  require @is_for(ledger) and option < @arms.size and resource < @pacers.size
+
+  arm = @arms[option]
+  arm.uses[resource].lower_bound(arm.optimism) else {
+    worst = F64(ledger.worst_cases[option][resource])
+    min(worst, @pacers[resource].typical_use() else worst) / 2.0
+  }
+}
+
+// What an option costs at the current prices, as a share of the best reward on offer.
+fn Policy.cost(self, ledger: Ledger, option: Size) -> F64 {
+  require @is_for(ledger) and option < @arms.size
+
+  var cost = 0.0
+  for resource, pacer in @pacers {
+    if pacer.price > 0.0 {
+      cost += pacer.price * @optimistic_use(ledger, option, resource)
+    }
+  }
+
+  cost
 }
 
 // A pass scores zero, and a tie goes to the earlier option.

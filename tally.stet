@@ -34,19 +34,16 @@ pub fn Tally.mean(self) -> F64? {
 }
 
 // The highest that the true mean could plausibly be, in multiples of `scale`, which stands for the
-// largest value that might turn up and is at least the peak. `samples` and `trials` are as in
-// `doubt`.
-pub fn Tally.upper_bound(self, scale: F64, samples: F64, trials: F64) -> F64 {
-  weight = doubt(samples, trials)
+// largest value that might turn up and is at least the peak. The weight comes from `doubt`.
+pub fn Tally.upper_bound(self, scale: F64, weight: F64) -> F64 {
   (@mean() else 0.0) / scale + @sampling_error(weight) * (@peak / scale) + weight
 }
 
 // The lowest that the true mean could plausibly be, for values that are never negative. It
 // approaches zero without reaching it, since no price could hold back an option that looked free.
-pub fn Tally.lower_bound(self, trials: F64) -> F64? {
+pub fn Tally.lower_bound(self, weight: F64) -> F64? {
   mean = try @mean()
   if mean == 0.0 { return 0.0 }
-  weight = doubt(@count, trials)
   margin = (@sampling_error(weight) + weight) * @peak
   mean * (mean / (mean + margin))
 }
@@ -64,7 +61,7 @@ fn Tally.sampling_error(self, weight: F64) -> F64 {
 // How much benefit of the doubt an option gets, when it has had `samples` of all the `trials`. It
 // grows while the option is left alone, so that early bad luck isn't final. No samples count as
 // half of one, which puts an untried option ahead of the rest.
-fn doubt(samples: F64, trials: F64) -> F64 {
+pub fn doubt(samples: F64, trials: F64) -> F64 {
   counted = max(samples, 0.5)
   (max(trials, 1.0) / counted).log1p() / counted
 }

@@ -23,7 +23,7 @@ test "the largest and smallest floats give finite bounds" {
   most = F64.max_value()
   tally = tally_of([5e-324, most, most, -most, most])
   expect tally.mean() is some(mean) and (mean / most - 0.4).abs() < 1e-9
-  expect tally.upper_bound(most, 5.0, 100.0).is_finite()
+  expect tally.upper_bound(most, doubt(5.0, 100.0)).is_finite()
 }
 
 test "the bounds close in on the true mean from either side" {
@@ -32,12 +32,12 @@ test "the bounds close in on the true mean from either side" {
     tally.add(if rng.chance(0.3) { 10.0 } else { 0.0 })
   }
 
-  expect 0.3 < tally.upper_bound(10.0, 10_000.0, 1e6) < 0.33
-  expect tally.lower_bound(1e6) is some(low) and 2.7 < low < 3.0
+  expect 0.3 < tally.upper_bound(10.0, doubt(10_000.0, 1e6)) < 0.33
+  expect tally.lower_bound(doubt(10_000.0, 1e6)) is some(low) and 2.7 < low < 3.0
 }
 
 test "doubt grows while an option is left alone, and shrinks with its samples" {
   tally = tally_of([1.0, 0.0])
-  expect tally.upper_bound(1.0, 2.0, 1000.0) > tally.upper_bound(1.0, 2.0, 10.0)
-  expect tally.upper_bound(1.0, 5.0, 10.0) < tally.upper_bound(1.0, 2.0, 10.0)
+  expect tally.upper_bound(1.0, doubt(2.0, 1000.0)) > tally.upper_bound(1.0, doubt(2.0, 10.0))
+  expect tally.upper_bound(1.0, doubt(5.0, 10.0)) < tally.upper_bound(1.0, doubt(2.0, 10.0))
 }

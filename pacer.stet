@@ -1,0 +1,66 @@
+// Sets one resource's price, by comparing its use with an even pace.
+//
+// Use that's ahead of the pace builds up pressure, and use that's behind lets it out. The price
+// grows exponentially with the pressure, so it finds its level whatever the units are.
+
+must only panic explicitly
+
+// The most that the pressure moves in a round. More keeps closer to the pace, with noisier prices.
+const gain = 2.0
+
+// A resource that's behind its pace banks this much, so that one busy round doesn't give it a
+// price.
+const lowest_pressure = -0.5
+
+// The weight of the latest use in the typical one.
+const recency = 0.05
+
+pub type Pacer {
+  // The price of one unit, as a share of the best reward on offer.
+  pub readonly price: F64 = 0.0,
+  pressure: F64 = 0.0,
+  // What the total use comes to by the next round, if it keeps to the pace.
+  on_pace: F64 = 0.0,
+  recent_use: F64 = 0.0,
+  recent_squared_use: F64 = 0.0,
+}
+
+// How a resource stands at the start of a round, in its own units.
+pub data Progress {
+  // What has been spent, plus what the pending choices are expected to use.
+  used: F64,
+  // What's left to share among the remaining rounds.
+  usable: F64,
+  // The range of what one choice is thought to use, if it uses any. Both are positive.
+  least_use: F64,
+  largest_use: F64,
+}
+
+pub fn Pacer.new() -> Pacer { Pacer {} }
+
+// `rounds_left` includes the round that's starting.
+pub fn Pacer.start_round(edit self, progress: Progress, rounds_left: Int) {
+  excess = progress.used - @on_pace
+
+  // This is the usual step of multiplicative weights, one over the root of the number of uses left.
+  // An excess above the typical use counts as one large use, which keeps the move within the gain.
+  size = max(@typical_use() else progress.largest_use, excess.abs())
+  move = gain * excess / (size * max(progress.usable, size)).sqrt()
+
+  // Pressure beyond what stops even the least use would only delay the price's coming down.
+  highest_pressure = (progress.largest_use / progress.least_use).log1p() + gain
+  @pressure = max(min(@pressure + move, highest_pressure), lowest_pressure)
+  @price = max(@pressure, 0.0).expm1() / progress.largest_use
+  @on_pace = progress.used + progress.usable / F64(rounds_left)
+}
+
+pub fn Pacer.note_use(edit self, units: F64) {
+  if units == 0.0 { return }
+  @recent_use += (units - @recent_use) * recency
+  @recent_squared_use += (units * units - @recent_squared_use) * recency
+}
+
+// The mean of the recent uses, weighted by their sizes, since the large ones are what jolt a price.
+pub fn Pacer.typical_use(self) -> F64? {
+  if @recent_use > 0.0 { @recent_squared_use / @recent_use } else { none }
+}

@@ -1,0 +1,129 @@
+// Plays whole plans against simulated options, and compares the result with the best steady mix of
+// those options. Each `best` is that mix's reward, worked out by hand from the true means.
+
+import bandit { Bandit, Offer, Option, Plan, Resource }
+import random
+
+// Uses `units` with the given chance, and otherwise none.
+data Use { units: Int, chance: F64 = 1.0, worst_case: Int? = none }
+
+// Pays `prize` with the given chance, and otherwise nothing.
+data Arm { prize: F64 = 1.0, chance: F64, uses: List<Use> }
+
+data World {
+  rounds: Int = 10_000,
+  budgets: List<Int>,
+  arms: List<Arm>,
+  // Reports are made in batches, after this many rounds.
+  batch: Int = 1,
+}
+
+// `reward` adds up the true means of what was offered, which leaves out the luck of the draws.
+data Run { bandit: Bandit, reward: F64 = 0.0, offer_rounds: List<Int> = [] }
+
+fn World.plan(self) -> Plan {
+  Plan {
+    rounds: @rounds,
+    resources: List.filled_by(@budgets.size, at => Resource {
+      name: "r{at}",
+      budget: @budgets[at],
+    }),
+    options: @arms.map(arm => {
+      Option { name: "arm", worst_case: arm.uses.map(use => use.worst_case else use.units) }
+    }),
+  }
+}
+
+fn World.play(self, seed: Int) -> Run {
+  var run = Run { bandit: Bandit(@plan()) }, rng = random.new(seed), pending = List<Offer>()
+  for round in 0..@rounds {
+    if run.bandit.choose() is :offer(offer) {
+      run.reward += @arms[offer.option].prize * @arms[offer.option].chance
+      run.offer_rounds.push(round)
+      pending.push(offer)
+    }
+
+    if (round + 1) % @batch != 0 { continue }
+    for offer in replace(edit pending, []) {
+      arm = @arms[offer.option]
+      used = arm.uses.map(use => if rng.chance(use.chance) { use.units } else { 0 })
+      run.bandit.report(offer.ticket, if rng.chance(arm.chance) { arm.prize } else { 0.0 }, used)
+    }
+  }
+
+  run
+}
+
+fn Run.offers_between(self, first_round: Int, end_round: Int) -> Int {
+  @offer_rounds.count(round => first_round <= round < end_round)
+}
+
+// On average these use 10, 2 and 5 units. The first pays most, and the second most for each unit.
+const rich_thrifty_and_poor: List<Arm> = [
+  Arm { chance: 0.9, uses: [Use { units: 20, chance: 0.5 }] },
+  Arm { chance: 0.5, uses: [Use { units: 4, chance: 0.5 }] },
+  Arm { chance: 0.3, uses: [Use { units: 10, chance: 0.5 }] },
+]
+
+test "with enough to spare, it takes the richest option" {
+  run = World { budgets: [120_000], arms: rich_thrifty_and_poor }.play(each(0..3))
+  best = 10_000.0 * 0.9
+  expect run.reward > 0.99 * best and run.offer_rounds.size == 10_000
+}
+
+test "with a middling budget it mixes two options, even if the reports come in batches" {
+  run = World { budgets: [60_000], arms: rich_thrifty_and_poor, batch: each(1, 200) }.play(
+    each(0..3)
+  )
+  best = 5000.0 * 0.9 + 5000.0 * 0.5
+  expect run.reward > 0.97 * best and run.offers_between(9000, 10_000) > 950
+}
+
+test "with a tight budget, it takes the thrifty option and passes between times" {
+  run = World { budgets: [5000], arms: rich_thrifty_and_poor }.play(each(0..3))
+  best = 2500.0 * 0.5
+  expect run.reward > 0.88 * best and run.offers_between(9000, 10_000) > 180
+}
+
+test "it balances two resources, whatever the units of use and reward" {
+  unit = each(1, 1_000_000_000)
+  prize = each(1e-200, 1.0, 1e200)
+  arms: List<Arm> = [
+    Arm { prize, chance: 0.6, uses: [Use { units: unit }, Use { units: 0 }] },
+    Arm { prize, chance: 0.3, uses: [Use { units: 0 }, Use { units: 1 }] },
+    Arm { prize, chance: 0.7, uses: [Use { units: unit }, Use { units: 1 }] },
+  ]
+
+  best = (3000.0 * 0.6 + 3000.0 * 0.3) * prize
+  expect World { budgets: [3000 * unit, 3000], arms }.play(1).reward > 0.97 * best
+}
+
+test "a few units are spread over many rounds, even if most options are still untried" {
+  arms = List.filled(each(1, 100), Arm { chance: 0.5, uses: [Use { units: 1 }] })
+  run = World { rounds: 2000, budgets: [20], arms }.play(1)
+  expect run.offer_rounds.size == 20
+  for quarter in 0..4 {
+    expect 3 <= run.offers_between(quarter * 500, quarter * 500 + 500) <= 7
+  }
+}
+
+test "it paces what can really be spent, when the worst cases are far above the real use" {
+  arms: List<Arm> = [
+    Arm { chance: 0.5, uses: [Use { units: 2, worst_case: 3000 }] },
+    Arm { chance: 0.8, uses: [Use { units: 8, worst_case: 3000 }] },
+  ]
+
+  run = World { budgets: [10_000], arms }.play(each(0..3))
+  best = 7000.0 / 2.0 * 0.5
+  expect run.reward > 0.95 * best and run.offers_between(9000, 10_000) > 280
+}
+
+test "one costly trial doesn't leave the price too high to use the rest" {
+  arms: List<Arm> = [
+    Arm { prize: 0.1, chance: 1.0, uses: [Use { units: 1 }] },
+    Arm { chance: 1.0, uses: [Use { units: 1000 }] },
+  ]
+
+  run = World { budgets: [5000], arms, batch: each(1, 5) }.play(1)
+  expect run.bandit.balances()[0].remaining < 10 and run.offers_between(9000, 10_000) > 200
+}
