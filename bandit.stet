@@ -28,6 +28,9 @@ pub data Offer { ticket: Ticket, option: Size, name: Text }
 
 pub type Choice = offer(Offer) | pass(Pass)
 
+// `binding` names the resource that's holding the reward back, or is none if supplies aren't.
+pub data Decision { choice: Choice, binding: Text? }
+
 pub data NoRoundsLeft {}
 
 NoRoundsLeft is Shown {
@@ -73,15 +76,20 @@ pub fn Bandit.new(plan: Plan) -> Bandit fails InvalidPlan {
 }
 
 // Plays one round. An offer's worst case stays reserved until its ticket is settled.
-pub fn Bandit.choose(edit self) -> Choice fails NoRoundsLeft {
+pub fn Bandit.choose(edit self) -> Decision fails NoRoundsLeft {
   if @rounds_left == 0 { fail NoRoundsLeft {} }
-  pick = @learner.pick(@books, @rounds_left)
+  proposal = @learner.propose(@books, @rounds_left)
   @rounds_left -= 1
-  match pick {
+  choice: Choice = match proposal.pick {
     :option(option) => {
       :offer(Offer { ticket: @books.reserve(option), option, name: @plan.options[option].name })
     }
     :pass(reason) => :pass(reason)
+  }
+
+  Decision {
+    choice,
+    binding: proposal.binding.map(resource => copy @plan.resources[resource].name),
   }
 }
 

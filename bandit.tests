@@ -7,7 +7,7 @@ fn one_resource(rounds: Int, budget: Int, worst_cases: [Int]) -> Bandit {
 }
 
 fn Bandit.next_offer(edit self) -> Offer {
-  :offer(offer) = @choose() else panic("expected an offer")
+  :offer(offer) = @choose().choice else panic("expected an offer")
   offer
 }
 
@@ -25,7 +25,7 @@ test "an offer reserves its worst case, and its report settles that once" {
 test "an option isn't offered while pending choices hold the units that it needs" {
   var bandit = one_resource(3, 15, [10])
   first = bandit.next_offer()
-  expect bandit.choose() == :pass(:nothing_fits)
+  expect bandit.choose().choice == :pass(:nothing_fits)
   bandit.report(first.ticket, 1.0, [5])
   expect bandit.next_offer().ticket != first.ticket
 }
@@ -33,7 +33,7 @@ test "an option isn't offered while pending choices hold the units that it needs
 test "a pass uses up a round, and reports still count after the last one" {
   var bandit = one_resource(2, 10, [10])
   offer = bandit.next_offer()
-  expect bandit.choose() == :pass(:nothing_fits)
+  expect bandit.choose().choice == :pass(:nothing_fits)
   expect bandit.choose() fails NoRoundsLeft {}
   bandit.report(offer.ticket, 1.0, [4])
   expect bandit.rounds_left == 0 and bandit.balances()[0].spent == 4
@@ -66,7 +66,7 @@ test "with plenty of everything, it settles on the option that pays best" {
 test "it passes rather than keep losing" {
   var bandit = one_resource(1000, 10_000, [1]), offers = 0
   for _ in 0..1000 {
-    match bandit.choose() {
+    match bandit.choose().choice {
       :offer(offer) => {
         offers += 1
         bandit.report(offer.ticket, -1.0, [1])
@@ -76,4 +76,32 @@ test "it passes rather than keep losing" {
   }
 
   expect 1 < offers < 10
+}
+
+fn cents_and_stock(cents: Int, stock: Int, worst_cases: [List<Int>]) -> Bandit {
+  Bandit(Plan {
+    rounds: 10,
+    resources: [
+      Resource { name: "cents", budget: cents },
+      Resource { name: "stock", budget: stock },
+    ],
+    options: worst_cases.map(worst_case => Option { name: "gift", worst_case }),
+  })
+}
+
+test "when nothing fits, it names the resource that keeps out the most options" {
+  var bandit = cents_and_stock(5, 1, [[9, 0], [1, 2], [0, 3]])
+  expect bandit.choose() == Decision { choice: :pass(:nothing_fits), binding: "stock" }
+}
+
+test "before anything has a price, it names what keeps out the most promising option" {
+  var bandit = cents_and_stock(1000, 1, [[1, 2], [1, 0]])
+  decision = bandit.choose()
+  expect decision.choice is :offer(offer) and offer.option == 1
+  expect decision.binding == "stock"
+}
+
+test "with no options, every round is a pass and nothing binds" {
+  var bandit = cents_and_stock(5, 1, [])
+  expect bandit.choose() == Decision { choice: :pass(:nothing_fits), binding: none }
 }

@@ -26,6 +26,9 @@ pub type Pass =
 
 pub type Pick = option(Size) | pass(Pass)
 
+// `binding` is the position of the resource that binds, if one does.
+pub data Proposal { pick: Pick, binding: Size? }
+
 pub fn Policy.new(ledger: Ledger) -> Policy {
   claim result.is_for(ledger)
 
@@ -35,14 +38,15 @@ pub fn Policy.new(ledger: Ledger) -> Policy {
 
 // Plays one round, which `rounds_left` includes. The caller has to reserve the option that's
 // picked.
-pub fn Policy.pick(edit self, ledger: Ledger, rounds_left: Int) -> Pick {
+pub fn Policy.propose(edit self, ledger: Ledger, rounds_left: Int) -> Proposal {
   require @is_for(ledger)
   claim @is_for(ledger)
-  claim if result is :option(option) {
+  claim if result.pick is :option(option) {
     option < ledger.worst_cases.size and fits(ledger.worst_cases[option], ledger.balances)
   }
 
-  claim (result == :pass(:nothing_fits))
+  claim if result.binding is some(resource) { resource < ledger.balances.size }
+  claim (result.pick == :pass(:nothing_fits))
     == every worst_case in ledger.worst_cases { not fits(worst_case, ledger.balances) }
 
   // A pending pick counts as a sample, or a whole batch would go to the least known option.
@@ -77,7 +81,13 @@ pub fn Policy.pick(edit self, ledger: Ledger, rounds_left: Int) -> Pick {
     :pass(:nothing_fits) => {}
   }
 
-  pick
+  binding = if pick is :pass(:nothing_fits) {
+    commonest_shortage(ledger)
+  } else {
+    @dearest(ledger) else { favorites_shortage(rewards, ledger) }
+  }
+
+  Proposal { pick, binding }
 }
 
 // Records the outcome of a pending pick.
@@ -151,6 +161,37 @@ fn Policy.cost(self, ledger: Ledger, option: Size) -> F64 {
   }
 
   cost
+}
+
+// The resource whose whole budget is worth most at the current prices, if any has a price.
+fn Policy.dearest(self, ledger: Ledger) -> Size? {
+  require @is_for(ledger)
+
+  worths = List.filled_by(@pacers.size, at => @pacers[at].price * F64(ledger.balances[at].budget))
+  resource = try worths.find_max_by(worth => worth)
+  if worths[resource] > 0.0 { resource } else { none }
+}
+
+// The resource that keeps out the most promising option, if one does.
+fn favorites_shortage(rewards: [F64], ledger: Ledger) -> Size? {
+  require rewards.size == ledger.worst_cases.size
+
+  favorite = try rewards.find_max_by(reward => reward)
+  if rewards[favorite] > 0.0 { ledger.shortage(favorite) } else { none }
+}
+
+// The resource that keeps out the most options, if any does.
+fn commonest_shortage(ledger: Ledger) -> Size? {
+  var commonest: Size? = none, most = 0
+  for resource, balance in ledger.balances {
+    kept_out = ledger.worst_cases.count(worst_case => worst_case[resource] > balance.remaining)
+    if kept_out > most {
+      commonest = resource
+      most = kept_out
+    }
+  }
+
+  commonest
 }
 
 // A pass scores zero, and a tie goes to the earlier option.

@@ -19,7 +19,12 @@ data World {
 }
 
 // `reward` adds up the true means of what was offered, which leaves out the luck of the draws.
-data Run { bandit: Bandit, reward: F64 = 0.0, offer_rounds: List<Int> = [] }
+data Run {
+  bandit: Bandit,
+  reward: F64 = 0.0,
+  offer_rounds: List<Int> = [],
+  bindings: List<Text?> = [],
+}
 
 fn World.plan(self) -> Plan {
   Plan {
@@ -37,7 +42,9 @@ fn World.plan(self) -> Plan {
 fn World.play(self, seed: Int) -> Run {
   var run = Run { bandit: Bandit(@plan()) }, rng = random.new(seed), pending = List<Offer>()
   for round in 0..@rounds {
-    if run.bandit.choose() is :offer(offer) {
+    decision = run.bandit.choose()
+    run.bindings.push(decision.binding)
+    if decision.choice is :offer(offer) {
       run.reward += @arms[offer.option].prize * @arms[offer.option].chance
       run.offer_rounds.push(round)
       pending.push(offer)
@@ -126,4 +133,18 @@ test "one costly trial doesn't leave the price too high to use the rest" {
 
   run = World { budgets: [5000], arms, batch: each(1, 5) }.play(1)
   expect run.bandit.balances()[0].remaining < 10 and run.offers_between(9000, 10_000) > 200
+}
+
+test "it names the resource that's scarce, and none if there's enough of both" {
+  (budgets, scarce) = each<(List<Int>, Text?)>(
+    ([3000, 600_000], "r0"),
+    ([6000, 300_000], "r1"),
+    ([6000, 600_000], none),
+    // Both would run out, but keeping the second to its pace leaves the first some to spare.
+    ([4000, 200_000], "r1"),
+  )
+
+  uses: List<Use> = [Use { units: 1, chance: 0.5 }, Use { units: 100, chance: 0.5 }]
+  run = World { budgets, arms: [Arm { chance: 0.5, uses }] }.play(each(0..3))
+  expect run.bindings.count(binding => binding == scarce) > 9700
 }
