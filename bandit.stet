@@ -21,6 +21,7 @@ pub type InvalidPlan = plans.InvalidPlan
 pub type Balance = ledger.Balance
 pub type Ticket = ledger.Ticket
 pub type Refusal = ledger.Refusal
+pub type Estimate = policy.Estimate
 pub type Pass = policy.Pass
 
 // `option` is a position in the plan's options, and `name` is that option's name.
@@ -104,3 +105,10 @@ pub fn Bandit.report(edit self, ticket: Ticket, reward: F64, used: [Int])
 
 // Each resource's units, in the plan's order.
 pub fn Bandit.balances(self) -> [Balance] { @books.balances }
+
+// The reward that one unit of each resource has to earn, in the plan's order. It's 0 for a resource
+// that's keeping to its pace by itself.
+pub fn Bandit.prices(self) -> [F64] { @learner.prices }
+
+// What each option has paid and used on average, in the plan's order, or none if it has no reports.
+pub fn Bandit.estimates(self) -> List<Estimate?> { @learner.estimates() }

@@ -105,3 +105,23 @@ test "with no options, every round is a pass and nothing binds" {
   var bandit = cents_and_stock(5, 1, [])
   expect bandit.choose() == Decision { choice: :pass(:nothing_fits), binding: none }
 }
+
+test "an estimate has the means of the reports that were accepted" {
+  var bandit = cents_and_stock(1000, 100, [[8, 1], [2000, 0]])
+  first = bandit.next_offer().ticket
+  second = bandit.next_offer().ticket
+  expect bandit.estimates() == [none, none]
+
+  bandit.report(second, 4.0, [8, 1])
+  bandit.report(first, -1.0, [2, 0])
+  expect bandit.report(first, 9.0, [2, 0]) fails :already_settled
+  expect bandit.estimates() == [Estimate { reports: 2, reward: 1.5, used: [5.0, 0.5] }, none]
+}
+
+test "only the resource that's going too fast gets a price" {
+  var bandit = cents_and_stock(1000, 5, [[1, 1]])
+  bandit.report(bandit.next_offer().ticket, 1.0, [1, 1])
+  expect bandit.prices() == [0.0, 0.0]
+  expect bandit.choose().binding == "stock"
+  expect bandit.prices()[0] == 0.0 and bandit.prices()[1] > 0.0
+}

@@ -10,9 +10,17 @@ import ./tally { Tally, doubt }
 // What's known about one option. `optimism` is worked out again at the start of each round.
 type Arm { reward: Tally, uses: List<Tally>, pending: F64 = 0.0, optimism: F64 = 0.0 }
 
+// A pending pick counts as a sample, or a whole batch would go to the least known option.
+fn Arm.samples(self) -> F64 { F64(@reward.count) + @pending }
+
+// The means of an option's reports. `used` has one amount for each resource.
+pub data Estimate { reports: Int, reward: F64, used: List<F64> }
+
 pub type Policy {
   arms: List<Arm>,
   pacers: List<Pacer>,
+  // What a unit of each resource had to earn, in the last round that had a reward to hope for.
+  pub readonly prices: List<F64>,
   // The rounds that could have taught something, which leaves out those that supplies ruled out.
   trials: F64 = 0.0,
 }
@@ -33,7 +41,11 @@ pub fn Policy.new(ledger: Ledger) -> Policy {
   claim result.is_for(ledger)
 
   untried = Arm { reward: Tally(), uses: ledger.balances.map(_ => Tally()) }
-  Policy { arms: ledger.worst_cases.map(_ => untried), pacers: ledger.balances.map(_ => Pacer()) }
+  Policy {
+    arms: ledger.worst_cases.map(_ => untried),
+    pacers: ledger.balances.map(_ => Pacer()),
+    prices: ledger.balances.map(_ => 0.0),
+  }
 }
 
 // Plays one round, which `rounds_left` includes. The caller has to reserve the option that's
@@ -49,10 +61,7 @@ pub fn Policy.propose(edit self, ledger: Ledger, rounds_left: Int) -> Proposal {
   claim (result.pick == :pass(:nothing_fits))
     == every worst_case in ledger.worst_cases { not fits(worst_case, ledger.balances) }
 
-  // A pending pick counts as a sample, or a whole batch would go to the least known option.
-  for edit arm in @arms {
-    arm.optimism = doubt(arm.reward.count + arm.pending, @trials)
-  }
+  for edit arm in @arms { arm.optimism = doubt(arm.samples(), @trials) }
 
   for resource in 0..@pacers.size {
     progress = @progress(ledger, resource)
@@ -65,6 +74,10 @@ pub fn Policy.propose(edit self, ledger: Ledger, rounds_left: Int) -> Proposal {
     rewards[option]
   } else {
     0.0
+  }
+
+  if top_reward > 0.0 {
+    @prices = @pacers.map(pacer => pacer.price * top_reward * scale)
   }
 
   scores =
@@ -103,6 +116,13 @@ pub fn Policy.learn(edit self, option: Size, reward: F64, used: [Int]) {
   }
 }
 
+pub fn Policy.estimates(self) -> List<Estimate?> {
+  @arms.map(arm => {
+    reward = try arm.reward.mean()
+    Estimate { reports: arm.reward.count, reward, used: arm.uses.filter_map(use => use.mean()) }
+  })
+}
+
 pub fn Policy.is_for(self, ledger: Ledger) -> Bool {
   @arms.size == ledger.worst_cases.size and @pacers.size == ledger.balances.size
 }
@@ -128,7 +148,7 @@ fn Policy.progress(self, ledger: Ledger, resource: Size) -> Progress {
     expected = arm.uses[resource].mean() else worst
     used += arm.pending * expected
     stranded = min(stranded, worst - expected)
-    if arm.reward.count + arm.pending > 0.0 { largest_use = max(largest_use, expected) }
+    if arm.samples() > 0.0 { largest_use = max(largest_use, expected) }
 
     hoped = @optimistic_use(ledger, option, resource)
     if hoped > 0.0 { least_use = min(least_use, hoped) }

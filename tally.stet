@@ -4,7 +4,7 @@ must only panic explicitly
 
 // The sums are in multiples of the peak, so that no finite observation can overflow them.
 pub type Tally {
-  pub readonly count: F64 = 0.0,
+  pub readonly count: Int = 0,
   // The largest magnitude that has been observed.
   pub readonly peak: F64 = 0.0,
   sum: F64 = 0.0,
@@ -15,7 +15,7 @@ pub fn Tally.new() -> Tally { Tally {} }
 
 // The value has to be finite.
 pub fn Tally.add(edit self, value: F64) {
-  @count += 1.0
+  @count += 1
   if value == 0.0 { return }
   if value.abs() > @peak {
     shrink = @peak / value.abs()
@@ -30,7 +30,7 @@ pub fn Tally.add(edit self, value: F64) {
 }
 
 pub fn Tally.mean(self) -> F64? {
-  if @count == 0.0 { none } else { @sum / @count * @peak }
+  if @count == 0 { none } else { @sum / F64(@count) * @peak }
 }
 
 // The highest that the true mean could plausibly be, in multiples of `scale`, which stands for the
@@ -50,11 +50,11 @@ pub fn Tally.lower_bound(self, weight: F64) -> F64? {
 
 // The variance term of an empirical Bernstein bound, in multiples of the peak.
 fn Tally.sampling_error(self, weight: F64) -> F64 {
-  if @count == 0.0 { return 0.0 }
-  mean = @sum / @count
+  if @count == 0 { return 0.0 }
+  mean = @sum / F64(@count)
 
   // Rounding can take a variance of zero just below it.
-  variance = max(@sum_of_squares / @count - mean * mean, 0.0)
+  variance = max(@sum_of_squares / F64(@count) - mean * mean, 0.0)
   (2.0 * variance * weight).sqrt()
 }
 

@@ -24,6 +24,7 @@ data Run {
   reward: F64 = 0.0,
   offer_rounds: List<Int> = [],
   bindings: List<Text?> = [],
+  halfway_prices: List<F64> = [],
 }
 
 fn World.plan(self) -> Plan {
@@ -44,6 +45,7 @@ fn World.play(self, seed: Int) -> Run {
   for round in 0..@rounds {
     decision = run.bandit.choose()
     run.bindings.push(decision.binding)
+    if round == @rounds / 2 { run.halfway_prices = copy run.bandit.prices() }
     if decision.choice is :offer(offer) {
       run.reward += @arms[offer.option].prize * @arms[offer.option].chance
       run.offer_rounds.push(round)
@@ -147,4 +149,12 @@ test "it names the resource that's scarce, and none if there's enough of both" {
   uses: List<Use> = [Use { units: 1, chance: 0.5 }, Use { units: 100, chance: 0.5 }]
   run = World { budgets, arms: [Arm { chance: 0.5, uses }] }.play(each(0..3))
   expect run.bindings.count(binding => binding == scarce) > 9700
+}
+
+test "the price comes close to what one more unit would really earn" {
+  run = World { budgets: [60_000], arms: rich_thrifty_and_poor }.play(each(0..3))
+
+  // Another 8 units would turn one thrifty choice into a rich one.
+  worth = (0.9 - 0.5) / 8.0
+  expect 0.7 * worth < run.halfway_prices[0] < 1.3 * worth
 }
