@@ -1,7 +1,7 @@
 # Notes
 
 ## Open questions about the spec
-- **What if a choice uses more than its stated worst case?** The report is refused and its reservation stays, since the excess may have been promised to another pending choice.
+- **What if a choice uses more than its stated worst case?** The report is refused and its reservation stays, since the excess may have been promised to another pending choice. The user can report the worst case, and write off the excess from what remains. The books never show more than the budget as spent.
 - **What range do rewards have?** The spec gives none, so any finite number is accepted, including a loss.
 
 ## Rules that must always hold

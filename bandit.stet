@@ -103,6 +103,17 @@ pub fn Bandit.report(edit self, ticket: Ticket, reward: F64, used: [Int])
   @learner.learn(option, reward, used)
 }
 
+// Settles an offer that wasn't carried out. Its whole reservation is released, and nothing is
+// learned from it. Its round isn't given back.
+pub fn Bandit.cancel(edit self, ticket: Ticket) fails Refusal {
+  option = @books.settle(ticket, List.filled(@books.balances.size, 0))
+  @learner.forget(option)
+}
+
+// Spends units that no offer accounts for, such as spoiled stock or use beyond a worst case. It
+// can't take units that are reserved.
+pub fn Bandit.write_off(edit self, used: [Int]) fails Refusal { @books.write_off(used) }
+
 // Each resource's units, in the plan's order.
 pub fn Bandit.balances(self) -> [Balance] { @books.balances }
 

@@ -125,3 +125,27 @@ test "only the resource that's going too fast gets a price" {
   expect bandit.choose().binding == "stock"
   expect bandit.prices()[0] == 0.0 and bandit.prices()[1] > 0.0
 }
+
+test "canceling releases the whole reservation, once, and teaches nothing" {
+  var bandit = one_resource(5, 100, [10, 20])
+  offer = bandit.next_offer()
+  bandit.cancel(offer.ticket)
+  expect bandit.cancel(offer.ticket) fails :already_settled
+  expect bandit.report(offer.ticket, 1.0, [1]) fails :already_settled
+  expect bandit.balances() == [Balance { budget: 100, spent: 0, reserved: 0, remaining: 100 }]
+  expect bandit.rounds_left == 4 and bandit.estimates() == [none, none]
+  expect bandit.next_offer().option == offer.option
+}
+
+test "use beyond a worst case can be written off, but not from another offer's reservation" {
+  var bandit = one_resource(2, 25, [10])
+  first = bandit.next_offer().ticket
+  _ = bandit.next_offer()
+  expect bandit.report(first, 1.0, [13]) fails :over_worst_case(0)
+  bandit.report(first, 1.0, [10])
+  bandit.write_off([3])
+  expect bandit.write_off([3]) fails :over_remaining(0)
+  expect bandit.write_off([-1]) fails :negative_use(0)
+  expect bandit.write_off([]) fails :wrong_resource_count
+  expect bandit.balances() == [Balance { budget: 25, spent: 13, reserved: 10, remaining: 2 }]
+}

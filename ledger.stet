@@ -10,13 +10,14 @@ pub data Balance { budget: Units, spent: Units, reserved: Units, remaining: Unit
 // Stands for one reservation. It's plain data, so it can travel with the work that it pays for.
 pub data Ticket { number: Int }
 
-// Why a ticket wasn't settled. A `resource` is a position in the list of resources.
+// Why the books weren't changed. A `resource` is a position in the list of resources.
 pub type Refusal =
   | unknown_ticket
   | already_settled
   | wrong_resource_count
   | negative_use(resource: Int)
   | over_worst_case(resource: Int)
+  | over_remaining(resource: Int)
 
 Refusal is Shown {
   fn text(self) -> Text {
@@ -26,6 +27,7 @@ Refusal is Shown {
       :wrong_resource_count => "the use has to have one amount for each resource"
       :negative_use(resource) => "the use of resource {resource} is negative"
       :over_worst_case(resource) => "the use of resource {resource} is over the option's worst case"
+      :over_remaining(resource) => "the use of resource {resource} is more than remains"
     }
   }
 }
@@ -144,6 +146,30 @@ pub fn Ledger.settle(edit self, ticket: Ticket, used: [Int]) -> Size fails Refus
   option
 }
 
+// Spends units that no ticket holds.
+pub fn Ledger.write_off(edit self, used: [Int]) fails Refusal {
+  claim succeeds == can_write_off(used, old @balances)
+  claim if succeeds {
+    is_written_off(old @balances, @balances, used)
+  } else {
+    identical(self, old self)
+  }
+
+  claim identical(@pending, old @pending) and @issued == old @issued
+  claim @worst_cases == old @worst_cases
+
+  if used.size != @balances.size { fail :wrong_resource_count }
+  for resource, units in used {
+    if units < 0 { fail :negative_use(resource) }
+    if units > @balances[resource].remaining { fail :over_remaining(resource) }
+  }
+
+  for resource, edit balance in @balances {
+    balance.remaining -= used[resource]
+    balance.spent += used[resource]
+  }
+}
+
 // The claims are written in terms of these definitions, which are never compiled.
 
 spec fn units_held(worst_cases: [List<Units>], option: Int, resource: Int) -> Int {
@@ -191,4 +217,19 @@ pub spec fn Ledger.can_settle(self, ticket: Ticket, used: [Int]) -> Bool {
   @pending.get(ticket.number) is some(option)
     and used.size == @balances.size
     and every resource, units in used { 0 <= units <= units_held(@worst_cases, option, resource) }
+}
+
+pub spec fn can_write_off(used: [Int], balances: [Balance]) -> Bool {
+  used.size == balances.size
+    and every resource, balance in balances { 0 <= used[resource] <= balance.remaining }
+}
+
+// Whether exactly these units moved from remaining to spent.
+pub spec fn is_written_off(before: [Balance], after: [Balance], used: [Int]) -> Bool {
+  after.size == before.size and used.size == before.size and every resource, was in before {
+    after[resource].budget == was.budget
+      and after[resource].spent == was.spent + used[resource]
+      and after[resource].reserved == was.reserved
+      and after[resource].remaining == was.remaining - used[resource]
+  }
 }

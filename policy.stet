@@ -116,6 +116,13 @@ pub fn Policy.learn(edit self, option: Size, reward: F64, used: [Int]) {
   }
 }
 
+// Drops a pending pick that will have no outcome.
+pub fn Policy.forget(edit self, option: Size) {
+  require option < @arms.size
+
+  @arms[option].pending -= 1.0
+}
+
 pub fn Policy.estimates(self) -> List<Estimate?> {
   @arms.map(arm => {
     reward = try arm.reward.mean()
