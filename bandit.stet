@@ -8,7 +8,7 @@ pub module
 
 must only panic explicitly
 
-import ./ledger { Ledger, fits, is_reserved, is_spent }
+import ./ledger { Ledger, can_write_off, fits, is_reserved, is_spent, is_written_off }
 import ./plan as plans
 import ./policy { Policy }
 
@@ -53,6 +53,13 @@ pub type Bandit {
   claim 0 <= @rounds_left <= @plan.rounds - @books.issued
   claim @learner.is_for(@books)
 
+  // A ticket that has been settled is never pending again.
+  claim every pub method {
+    every ticket: Ticket {
+      if (old self).is_settled(ticket) { @is_settled(ticket) }
+    }
+  }
+
   // The books are kept for the user's own budgets and worst cases.
   claim @books.balances.size == @plan.resources.size
     and every at, resource in @plan.resources { @books.balances[at].budget == resource.budget }
@@ -78,6 +85,31 @@ pub fn Bandit.new(plan: Plan) -> Bandit fails InvalidPlan {
 
 // Plays one round. An offer's worst case stays reserved until its ticket is settled.
 pub fn Bandit.choose(edit self) -> Decision fails NoRoundsLeft {
+  claim fails == (old @rounds_left == 0)
+  claim if fails { identical(self, old self) } else { @rounds_left == old @rounds_left - 1 }
+  claim @plan == old @plan
+
+  claim if succeeds and result.choice is :offer(offer) {
+    offer.option < @plan.options.size
+      and offer.name == @plan.options[offer.option].name
+      and fits(@plan.options[offer.option].worst_case, old @books.balances)
+      and is_reserved(old @books.balances, @books.balances, @plan.options[offer.option].worst_case)
+  }
+
+  // The ticket is a new one.
+  claim if succeeds and result.choice is :offer(offer) {
+    @pending_option(offer.ticket) == offer.option
+      and (old self).pending_option(offer.ticket) is none
+      and not (old self).is_settled(offer.ticket)
+      and @keeps_other_tickets(old self, offer.ticket)
+  }
+
+  claim if succeeds and result.choice is :pass(_) { identical(@books, old @books) }
+  claim if succeeds {
+    (result.choice == :pass(:nothing_fits))
+      == every option in @plan.options { not fits(option.worst_case, old @books.balances) }
+  }
+
   if @rounds_left == 0 { fail NoRoundsLeft {} }
   proposal = @learner.propose(@books, @rounds_left)
   @rounds_left -= 1
@@ -98,6 +130,10 @@ pub fn Bandit.choose(edit self) -> Decision fails NoRoundsLeft {
 // rest of its reservation is released. A report that's refused changes nothing.
 pub fn Bandit.report(edit self, ticket: Ticket, reward: F64, used: [Int])
     fails Refusal | RewardNotFinite {
+  claim succeeds == (reward.is_finite() and (old @books).can_settle(ticket, used))
+  claim if succeeds { @has_settled(old self, ticket, used) } else { identical(self, old self) }
+  claim @plan == old @plan and @rounds_left == old @rounds_left
+
   if not reward.is_finite() { fail RewardNotFinite {} }
   option = @books.settle(ticket, used)
   @learner.learn(option, reward, used)
@@ -106,16 +142,38 @@ pub fn Bandit.report(edit self, ticket: Ticket, reward: F64, used: [Int])
 // Settles an offer that wasn't carried out. Its whole reservation is released, and nothing is
 // learned from it. Its round isn't given back.
 pub fn Bandit.cancel(edit self, ticket: Ticket) fails Refusal {
+  spec nothing = (old @plan).resources.map(_ => 0)
+
+  claim succeeds == ((old self).pending_option(ticket) is not none)
+  claim if succeeds { @has_settled(old self, ticket, nothing) } else { identical(self, old self) }
+  claim @plan == old @plan and @rounds_left == old @rounds_left
+
   option = @books.settle(ticket, List.filled(@books.balances.size, 0))
   @learner.forget(option)
 }
 
 // Spends units that no offer accounts for, such as spoiled stock or use beyond a worst case. It
 // can't take units that are reserved.
-pub fn Bandit.write_off(edit self, used: [Int]) fails Refusal { @books.write_off(used) }
+pub fn Bandit.write_off(edit self, used: [Int]) fails Refusal {
+  claim succeeds == can_write_off(used, old @books.balances)
+  claim if succeeds { is_written_off(old @books.balances, @books.balances, used) }
+  claim if fails { identical(self, old self) }
+  claim identical(@books.pending, old @books.pending)
+  claim @plan == old @plan and @rounds_left == old @rounds_left
+
+  @books.write_off(used)
+}
 
 // Each resource's units, in the plan's order.
-pub fn Bandit.balances(self) -> [Balance] { @books.balances }
+pub fn Bandit.balances(self) -> [Balance] {
+  claim result == @books.balances and result.size == @plan.resources.size
+  claim every at, balance in result {
+    balance.spent + balance.reserved + balance.remaining == @plan.resources[at].budget
+      and balance.spent <= @plan.resources[at].budget
+  }
+
+  @books.balances
+}
 
 // The reward that one unit of each resource has to earn, in the plan's order. It's 0 for a resource
 // that's keeping to its pace by itself.
@@ -123,3 +181,26 @@ pub fn Bandit.prices(self) -> [F64] { @learner.prices }
 
 // What each option has paid and used on average, in the plan's order, or none if it has no reports.
 pub fn Bandit.estimates(self) -> List<Estimate?> { @learner.estimates() }
+
+// The claims are written in terms of these definitions, which are never compiled.
+
+pub spec fn Bandit.pending_option(self, ticket: Ticket) -> Size? {
+  @books.pending.get(ticket.number)
+}
+
+pub spec fn Bandit.is_settled(self, ticket: Ticket) -> Bool { @books.is_settled(ticket) }
+
+spec fn Bandit.keeps_other_tickets(self, before: Bandit, ticket: Ticket) -> Bool {
+  every other: Ticket {
+    other == ticket or @pending_option(other) == before.pending_option(other)
+  }
+}
+
+// Whether this ticket, and no other, went from pending to settled, with exactly this use.
+spec fn Bandit.has_settled(self, before: Bandit, ticket: Ticket, used: [Int]) -> Bool {
+  before.pending_option(ticket) is some(option)
+    and option < @plan.options.size
+    and is_spent(before.books.balances, @books.balances, @plan.options[option].worst_case, used)
+    and @is_settled(ticket)
+    and @keeps_other_tickets(before, ticket)
+}

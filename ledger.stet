@@ -164,7 +164,10 @@ pub fn Ledger.write_off(edit self, used: [Int]) fails Refusal {
     if units > @balances[resource].remaining { fail :over_remaining(resource) }
   }
 
+  prove can_write_off(used, @balances)
+  spec before = @balances
   for resource, edit balance in @balances {
+    prove balance == before[resource] and 0 <= used[resource] <= before[resource].remaining
     balance.remaining -= used[resource]
     balance.spent += used[resource]
   }
@@ -179,13 +182,13 @@ spec fn units_held(worst_cases: [List<Units>], option: Int, resource: Int) -> In
   worst_case.get(resource) else 0
 }
 
-pub spec fn fits(units: [Units], balances: [Balance]) -> Bool {
+pub spec fn fits(units: [Int], balances: [Balance]) -> Bool {
   units.size == balances.size
     and every resource, balance in balances { units[resource] <= balance.remaining }
 }
 
 // Whether exactly these units moved from remaining to reserved.
-pub spec fn is_reserved(before: [Balance], after: [Balance], units: [Units]) -> Bool {
+pub spec fn is_reserved(before: [Balance], after: [Balance], units: [Int]) -> Bool {
   after.size == before.size and units.size == before.size and every resource, was in before {
     after[resource].budget == was.budget
       and after[resource].spent == was.spent
@@ -196,7 +199,7 @@ pub spec fn is_reserved(before: [Balance], after: [Balance], units: [Units]) -> 
 
 // Whether the held units left reserved, with the used ones going to spent and the rest to
 // remaining.
-pub spec fn is_spent(before: [Balance], after: [Balance], held: [Units], used: [Int]) -> Bool {
+pub spec fn is_spent(before: [Balance], after: [Balance], held: [Int], used: [Int]) -> Bool {
   after.size == before.size
     and held.size == before.size
     and used.size == before.size

@@ -1,0 +1,38 @@
+// This file is only here for its proofs, which are about whole series of calls.
+
+import ./bandit { Bandit, Ticket }
+
+pub type Call = choose | report(Ticket, F64, List<Int>) | cancel(Ticket) | write_off(List<Int>)
+
+// However the calls go, and whichever are refused, at most one of them settles this ticket.
+pub fn count_settlements(edit bandit: Bandit, ticket: Ticket, calls: [Call]) -> Int {
+  claim result <= 1
+
+  var settlements = 0
+  for call in calls {
+    invariant settlements == 0 or (settlements == 1 and bandit.is_settled(ticket))
+
+    settled = make(edit bandit, call) catch _ { continue }
+    if settled == ticket { settlements += 1 }
+  }
+
+  settlements
+}
+
+// Returns the ticket that the call settled, if it settled one.
+fn make(edit bandit: Bandit, call: Call) -> Ticket? {
+  match call {
+    :choose => _ = bandit.choose()
+    :write_off(used) => bandit.write_off(used)
+    :report(ticket, reward, used) => {
+      bandit.report(ticket, reward, used)
+      return ticket
+    }
+    :cancel(ticket) => {
+      bandit.cancel(ticket)
+      return ticket
+    }
+  }
+
+  none
+}
