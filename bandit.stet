@@ -69,7 +69,10 @@ pub type Bandit {
 
 pub fn Bandit.new(plan: Plan) -> Bandit fails InvalidPlan {
   claim succeeds == plans.is_valid(plan)
-  claim if succeeds { result.plan == plan and result.rounds_left == plan.rounds }
+  claim if succeeds {
+    identical(result.plan, plan) and result.rounds_left == plan.rounds
+  }
+
   claim if succeeds {
     every balance in result.balances() { balance.remaining == balance.budget }
   }
@@ -80,14 +83,14 @@ pub fn Bandit.new(plan: Plan) -> Bandit fails InvalidPlan {
     plan.options.map(option => option.worst_case.map(units => ledger.Units(units))),
   )
 
-  Bandit { plan, rounds_left: plan.rounds, learner: Policy(books), books }
+  Bandit { plan, rounds_left: plan.rounds, learner: Policy(books, plan.largest_reward), books }
 }
 
 // Plays one round. An offer's worst case stays reserved until its ticket is settled.
 pub fn Bandit.choose(edit self) -> Decision fails NoRoundsLeft {
   claim fails == (old @rounds_left == 0)
   claim if fails { identical(self, old self) } else { @rounds_left == old @rounds_left - 1 }
-  claim @plan == old @plan
+  claim identical(@plan, old @plan)
 
   claim if succeeds and result.choice is :offer(offer) {
     offer.option < @plan.options.size
@@ -132,7 +135,7 @@ pub fn Bandit.report(edit self, ticket: Ticket, reward: F64, used: [Int])
     fails Refusal | RewardNotFinite {
   claim succeeds == (reward.is_finite() and (old @books).can_settle(ticket, used))
   claim if succeeds { @has_settled(old self, ticket, used) } else { identical(self, old self) }
-  claim @plan == old @plan and @rounds_left == old @rounds_left
+  claim identical(@plan, old @plan) and @rounds_left == old @rounds_left
 
   if not reward.is_finite() { fail RewardNotFinite {} }
   option = @books.settle(ticket, used)
@@ -146,7 +149,7 @@ pub fn Bandit.cancel(edit self, ticket: Ticket) fails Refusal {
 
   claim succeeds == ((old self).pending_option(ticket) is not none)
   claim if succeeds { @has_settled(old self, ticket, nothing) } else { identical(self, old self) }
-  claim @plan == old @plan and @rounds_left == old @rounds_left
+  claim identical(@plan, old @plan) and @rounds_left == old @rounds_left
 
   option = @books.settle(ticket, List.filled(@books.balances.size, 0))
   @learner.forget(option)
@@ -159,7 +162,7 @@ pub fn Bandit.write_off(edit self, used: [Int]) fails Refusal {
   claim if succeeds { is_written_off(old @books.balances, @books.balances, used) }
   claim if fails { identical(self, old self) }
   claim identical(@books.pending, old @books.pending)
-  claim @plan == old @plan and @rounds_left == old @rounds_left
+  claim identical(@plan, old @plan) and @rounds_left == old @rounds_left
 
   @books.write_off(used)
 }

@@ -8,10 +8,18 @@ pub data Resource { name: Text, budget: Int }
 // The worst case has one amount for each of the plan's resources, in the same order.
 pub data Option { name: Text, worst_case: List<Int> }
 
-pub data Plan { rounds: Int, resources: List<Resource>, options: List<Option> }
+pub data Plan {
+  rounds: Int,
+  resources: List<Resource>,
+  options: List<Option>,
+  // Roughly the most that one choice can pay. Without it, options are only explored in the hope of
+  // rewards as large as those seen so far, so a rare prize can be missed. It isn't a limit.
+  largest_reward: F64 = 0.0,
+}
 
 pub type InvalidPlan =
   | negative_rounds
+  | bad_largest_reward
   | negative_budget(resource: Text)
   | repeated_resource(resource: Text)
   | wrong_resource_count(option: Text)
@@ -21,6 +29,7 @@ InvalidPlan is Shown {
   fn text(self) -> Text {
     match self {
       :negative_rounds => "the number of rounds is negative"
+      :bad_largest_reward => "the largest reward has to be finite, and not negative"
       :negative_budget(name) => "the budget of {name} is negative"
       :repeated_resource(name) => "two resources are named {name}"
       :wrong_resource_count(name) => "the worst case of {name} needs one amount for each resource"
@@ -33,6 +42,7 @@ pub fn check(plan: Plan) fails InvalidPlan {
   claim succeeds == is_valid(plan)
 
   if plan.rounds < 0 { fail :negative_rounds }
+  if not 0.0 <= plan.largest_reward <= F64.max_value() { fail :bad_largest_reward }
   for at, resource in plan.resources {
     if resource.budget < 0 { fail :negative_budget(resource.name) }
 
@@ -50,6 +60,7 @@ pub fn check(plan: Plan) fails InvalidPlan {
 
 pub spec fn is_valid(plan: Plan) -> Bool {
   plan.rounds >= 0
+    and 0.0 <= plan.largest_reward <= F64.max_value()
     and (every resource in plan.resources { resource.budget >= 0 })
     and (every at, resource in plan.resources {
       every earlier in 0..at { plan.resources[earlier].name != resource.name }

@@ -16,6 +16,9 @@ test "a plan that makes no sense is refused, with the name of what's wrong" {
   expect check(plan_with([1, 1])) fails :wrong_resource_count("coupon")
   expect check(plan_with([-1])) fails :negative_worst_case("coupon")
 
+  largest_reward = each(-1.0, F64.nan(), F64.infinity())
+  expect check(Plan { ..good, largest_reward }) fails :bad_largest_reward
+
   in_debt = Plan { ..good, resources: [Resource { name: "cents", budget: -1 }] }
   expect check(in_debt) fails :negative_budget("cents")
 }

@@ -19,6 +19,7 @@ pub data Estimate { reports: Int, reward: F64, used: List<F64> }
 pub type Policy {
   arms: List<Arm>,
   pacers: List<Pacer>,
+  largest_reward: F64,
   // What a unit of each resource had to earn, in the last round that had a reward to hope for.
   pub readonly prices: List<F64>,
   // The rounds that could have taught something, which leaves out those that supplies ruled out.
@@ -37,13 +38,14 @@ pub type Pick = option(Size) | pass(Pass)
 // `binding` is the position of the resource that binds, if one does.
 pub data Proposal { pick: Pick, binding: Size? }
 
-pub fn Policy.new(ledger: Ledger) -> Policy {
+pub fn Policy.new(ledger: Ledger, largest_reward: F64) -> Policy {
   claim result.is_for(ledger)
 
   untried = Arm { reward: Tally(), uses: ledger.balances.map(_ => Tally()) }
   Policy {
     arms: ledger.worst_cases.map(_ => untried),
     pacers: ledger.balances.map(_ => Pacer()),
+    largest_reward,
     prices: ledger.balances.map(_ => 0.0),
   }
 }
@@ -134,9 +136,10 @@ pub fn Policy.is_for(self, ledger: Ledger) -> Bool {
   @arms.size == ledger.worst_cases.size and @pacers.size == ledger.balances.size
 }
 
-// Rewards have no stated range, so they're measured against the largest that any option has paid.
+// Rewards have no fixed range, so they're measured against the largest that's been seen or
+// foretold.
 fn Policy.reward_scale(self) -> F64 {
-  var peak = 0.0
+  var peak = @largest_reward
   for arm in @arms { peak = max(peak, arm.reward.peak) }
   if peak > 0.0 { peak } else { 1.0 }
 }

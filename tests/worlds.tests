@@ -16,6 +16,7 @@ data World {
   arms: List<Arm>,
   // Reports are made in batches, after this many rounds.
   batch: Int = 1,
+  largest_reward: F64 = 0.0,
 }
 
 // `reward` adds up the true means of what was offered, which leaves out the luck of the draws.
@@ -30,6 +31,7 @@ data Run {
 fn World.plan(self) -> Plan {
   Plan {
     rounds: @rounds,
+    largest_reward: @largest_reward,
     resources: List.filled_by(@budgets.size, at => Resource {
       name: "r{at}",
       budget: @budgets[at],
@@ -157,4 +159,15 @@ test "the price comes close to what one more unit would really earn" {
   // Another 8 units would turn one thrifty choice into a rich one.
   worth = (0.9 - 0.5) / 8.0
   expect 0.7 * worth < run.halfway_prices[0] < 1.3 * worth
+}
+
+test "told how large a reward can be, it finds a rare prize beside a small steady one" {
+  arms: List<Arm> = [
+    Arm { prize: 0.01, chance: 1.0, uses: [] },
+    Arm { prize: 100.0, chance: 0.05, uses: [] },
+  ]
+
+  run = World { budgets: [], arms, largest_reward: 100.0 }.play(each(0..10))
+  best = 10_000.0 * 100.0 * 0.05
+  expect run.reward > 0.97 * best
 }
