@@ -12,3 +12,13 @@
 5. I get one answer for each planned round, and no more.
 6. A resource that's going too fast gets dearer, so that my supplies last for the planned rounds.
 7. Over time, my supplies go to the options that pay best for them.
+
+## Other rules
+- The resource that binds is the one whose whole budget is worth most at the current prices. If none has a price, it's the one that keeps out the most promising option, if any does. If nothing fits, it's the one that keeps out the most options. A tie goes to the earlier resource.
+- The pace is what remains, shared evenly among the rounds that are left. Units that a worst case needs as headroom are left out, so a budget can end with about one worst case unspent for each pending offer.
+- Pacing is by price, so use can run a little ahead of the pace or behind it. Only the budgets are hard limits.
+- A pass is worth zero, so an option that keeps losing is dropped, and only tried again now and then.
+- A tie between options goes to the earlier one.
+- Two resources can't have the same name. Two options can, since an offer also gives its position.
+- A plan can have no rounds, resources or options, and an option can be too big ever to fit.
+- A ticket never expires. Its units stay reserved until it's reported or canceled.

@@ -1,3 +1,64 @@
 # bandit
+Learns which options pay best when each also uses up scarce resources, such as money, time and stock. It keeps optimistic estimates of each option, and raises the price of any resource that's going too fast, so that the budgets last for the planned number of rounds.
 
-A Stet package that learns which options pay best when each also uses up scarce resources. SPEC.md describes it.
+Add it with `stet add DIR local/bandit`, where DIR is this folder.
+
+```stet
+import local/bandit { Bandit, Option, Plan, Resource }
+
+fn main() {
+  var shop = Bandit(Plan {
+    rounds: 1000,
+    resources: [Resource { name: "cents", budget: 50_000 }, Resource { name: "mugs", budget: 100 }],
+    options: [
+      Option { name: "coupon", worst_case: [200, 0] },
+      Option { name: "free mug", worst_case: [50, 1] },
+    ],
+    largest_reward: 5.0,
+  })
+
+  while shop.rounds_left > 0 {
+    decision = shop.choose()
+    match decision.choice {
+      :offer(offer) => {
+        // Carry the offer out. Then report what it really paid and used, now or later.
+        used = if offer.name == "coupon" { [150, 0] } else { [50, 1] }
+        shop.report(offer.ticket, 4.0, used)
+      }
+      :pass(_) => {}
+    }
+
+    if shop.rounds_left == 500 { Console.print("What binds: {decision.binding else "nothing"}") }
+  }
+}
+```
+
+Amounts are whole units, listed in the order of the plan's resources. A reward is any finite number. `largest_reward` is optional and isn't a limit, but give it if the big rewards are rare, or the bandit may give up on an option before it has seen one. demo/main.stet is a fuller program, with random outcomes and late reports.
+
+| Call | What it does |
+|-|-|
+| `Bandit(plan)` | Starts a bandit, or fails with an `InvalidPlan`. |
+| `choose()` | Plays a round. It returns an offer or a pass, and the name of the resource that binds, if one does. An offer's worst case is reserved until its ticket is settled. After the last round, it fails with `NoRoundsLeft`. |
+| `report(ticket, reward, used)` | Settles a ticket, in any order and even after the last round. It spends what was used, and releases the rest. It fails with `RewardNotFinite`, or with a `Refusal` such as `:already_settled` or `:over_worst_case`. |
+| `cancel(ticket)` | Settles a ticket whose offer wasn't carried out. It spends nothing and learns nothing, and the round isn't given back. |
+| `write_off(used)` | Spends remaining units outside any offer. If a choice overran its worst case, report the worst case and write off the excess. |
+| `balances()` | Each resource's budget, and its spent, reserved and remaining units. |
+| `prices()` | The reward that one unit of each resource has to earn. |
+| `estimates()` | Each option's mean reward and use, or none if it has no reports. |
+
+A pass is `:nothing_fits` if no option's worst case fits, and `:not_worthwhile` if none that fits looks worth its cost. Either uses up the round, and later rounds may have offers again.
+
+A Bandit is a plain value that uses no clock, randomness or files, so the same calls always give the same answers. To restore one after a restart, replay its calls. A copy has its own books, and a ticket only means something to the bandit that issued it. `choose` takes time in proportion to options × resources: about 2 µs for 10 × 3, and 1 ms for 1000 × 20.
+
+It assumes that an option's odds don't change over time. It learns by trying, so a budget that covers only a few uses of each option goes mostly on exploring.
+
+## What's proved
+- An option is offered only if its worst case fits what remains after the pending choices. The pass is `:nothing_fits` exactly when no option does.
+- For every resource, spent, reserved and remaining units add up exactly to the budget, and none of them is negative. The reserved units are exactly the worst cases of the pending offers.
+- A report is accepted exactly when its ticket is pending, its reward is finite, and each amount is between zero and the worst case. It spends just those amounts, and leaves the other tickets alone.
+- A ticket is settled at most once, whatever calls are made (proved.stet).
+- A call that's refused changes nothing.
+- `choose` answers once for each planned round, and then fails.
+
+## What's only tested
+The estimates, the prices, which of the options that fit is offered, when it passes instead, and which resource is named are only tested. So is how well it learns, and how long supplies last. tests/worlds.tests plays simulated plans of 10,000 rounds, and compares them with the best steady mix of options for someone who knows the odds. It requires 95% of that reward or more, and 88% where the budget covers only one round in four.
