@@ -113,6 +113,13 @@ pub fn Bandit.choose(edit self) -> Decision fails NoRoundsLeft {
       == every option in @plan.options { not fits(option.worst_case, old @books.balances) }
   }
 
+  // When nothing fits, it names the resource that keeps out the most options.
+  claim if succeeds and result.choice == :pass(:nothing_fits) and not @plan.options.is_empty() {
+    any at, resource in @plan.resources {
+      result.binding == resource.name and @books.keeps_out_most(at)
+    }
+  }
+
   if @rounds_left == 0 { fail NoRoundsLeft {} }
   proposal = @learner.propose(@books, @rounds_left)
   @rounds_left -= 1

@@ -52,6 +52,15 @@ test "a batch with no reports yet is spread over the options" {
   expect picks == [10, 10, 10]
 }
 
+test "a tie between options goes to the earlier one" {
+  var bandit = one_resource(6, 1000, [5, 5, 5])
+  for round in 0..6 {
+    offer = bandit.next_offer()
+    expect offer.option == round % 3
+    bandit.report(offer.ticket, 1.0, [5])
+  }
+}
+
 test "with plenty of everything, it settles on the option that pays best" {
   var bandit = one_resource(1000, 10_000, [1, 2, 3]), picks = [0, 0, 0]
   for _ in 0..1000 {
@@ -99,6 +108,16 @@ test "before anything has a price, it names what keeps out the most promising op
   decision = bandit.choose()
   expect decision.choice is :offer(offer) and offer.option == 1
   expect decision.binding == "stock"
+}
+
+test "a tie between the resources that keep out the most options goes to the earlier one" {
+  var bandit = cents_and_stock(5, 1, [[0, 2], [9, 0], [9, 2]])
+  expect bandit.choose() == Decision { choice: :pass(:nothing_fits), binding: "cents" }
+}
+
+test "if two resources keep out the most promising option, it names the earlier one" {
+  var bandit = cents_and_stock(5, 1, [[9, 2], [0, 0]])
+  expect bandit.choose().binding == "cents"
 }
 
 test "with no options, every round is a pass and nothing binds" {

@@ -69,9 +69,7 @@ pub fn Ledger.new(budgets: [Units], take worst_cases: List<List<Units>>) -> Ledg
 pub fn Ledger.shortage(self, option: Size) -> Size? {
   require option < @worst_cases.size
   claim (result is none) == fits(@worst_cases[option], @balances)
-  claim if result is some(resource) {
-    resource < @balances.size and @worst_cases[option][resource] > @balances[resource].remaining
-  }
+  claim if result is some(resource) { is_first_shortage(resource, @worst_cases[option], @balances) }
 
   for resource, balance in @balances {
     if @worst_cases[option][resource] > balance.remaining { return resource }
@@ -185,6 +183,31 @@ spec fn units_held(worst_cases: [List<Units>], option: Int, resource: Int) -> In
 pub spec fn fits(units: [Int], balances: [Balance]) -> Bool {
   units.size == balances.size
     and every resource, balance in balances { units[resource] <= balance.remaining }
+}
+
+pub spec fn Ledger.has_room_for(self, option: Int) -> Bool {
+  0 <= option < @worst_cases.size and fits(@worst_cases[option], @balances)
+}
+
+// Whether this resource can't cover the units, and every earlier one can.
+pub spec fn is_first_shortage(resource: Int, units: [Int], balances: [Balance]) -> Bool {
+  0 <= resource < balances.size
+    and units.size == balances.size
+    and units[resource] > balances[resource].remaining
+    and every earlier in 0..resource { units[earlier] <= balances[earlier].remaining }
+}
+
+// How many options need more of this resource than remains.
+pub spec fn Ledger.kept_out_by(self, resource: Int) -> Int {
+  balance = @balances.get(resource) else return 0
+  @worst_cases.count(worst_case => (worst_case.get(resource) else 0) > balance.remaining)
+}
+
+// Whether this resource keeps out the most options, and no earlier one keeps out as many.
+pub spec fn Ledger.keeps_out_most(self, resource: Int) -> Bool {
+  @kept_out_by(resource) > 0
+    and (every other in 0..@balances.size { @kept_out_by(other) <= @kept_out_by(resource) })
+    and every earlier in 0..resource { @kept_out_by(earlier) < @kept_out_by(resource) }
 }
 
 // Whether exactly these units moved from remaining to reserved.

@@ -63,6 +63,10 @@ pub fn Policy.propose(edit self, ledger: Ledger, rounds_left: Int) -> Proposal {
   claim (result.pick == :pass(:nothing_fits))
     == every worst_case in ledger.worst_cases { not fits(worst_case, ledger.balances) }
 
+  claim if result.pick == :pass(:nothing_fits) and not ledger.worst_cases.is_empty() {
+    result.binding is some(resource) and ledger.keeps_out_most(resource)
+  }
+
   for edit arm in @arms { arm.optimism = doubt(arm.samples(), @trials) }
 
   for resource in 0..@pacers.size {
@@ -212,9 +216,26 @@ fn favorites_shortage(rewards: [F64], ledger: Ledger) -> Size? {
 
 // The resource that keeps out the most options, if any does.
 fn commonest_shortage(ledger: Ledger) -> Size? {
+  claim if result is some(resource) {
+    ledger.keeps_out_most(resource)
+  } else {
+    every resource in 0..ledger.balances.size { ledger.kept_out_by(resource) == 0 }
+  }
+
   var commonest: Size? = none, most = 0
   for resource, balance in ledger.balances {
+    invariant every other in 0..resource { ledger.kept_out_by(other) <= most }
+    invariant if commonest is some(found) {
+      found < resource
+        and most > 0
+        and ledger.kept_out_by(found) == most
+        and every earlier in 0..found { ledger.kept_out_by(earlier) < most }
+    } else {
+      most == 0
+    }
+
     kept_out = ledger.worst_cases.count(worst_case => worst_case[resource] > balance.remaining)
+    prove kept_out == ledger.kept_out_by(resource)
     if kept_out > most {
       commonest = resource
       most = kept_out
@@ -227,9 +248,13 @@ fn commonest_shortage(ledger: Ledger) -> Size? {
 // A pass scores zero, and a tie goes to the earlier option.
 fn best_that_fits(scores: [F64], ledger: Ledger) -> Pick {
   require scores.size == ledger.worst_cases.size
+  claim is_best_among(result, scores.size, scores, ledger)
 
   var pick: Pick = :pass(:nothing_fits), best = 0.0
   for option, score in scores {
+    invariant is_best_among(pick, option, scores, ledger)
+    invariant best == if pick is :option(chosen) { scores[chosen] } else { 0.0 }
+
     if ledger.shortage(option) is not none { continue }
     if score > best {
       pick = :option(option)
@@ -240,4 +265,24 @@ fn best_that_fits(scores: [F64], ledger: Ledger) -> Pick {
   }
 
   pick
+}
+
+// The claims are written in terms of these definitions, which are never compiled.
+
+// Whether this is the right pick from the first `count` options. A score that isn't a number loses.
+spec fn is_best_among(pick: Pick, count: Int, scores: [F64], ledger: Ledger) -> Bool {
+  0 <= count <= scores.size and scores.size == ledger.worst_cases.size and match pick {
+    :option(chosen) => chosen < count
+      and ledger.has_room_for(chosen)
+      and scores[chosen] > 0.0
+      and every other in 0..count {
+        if ledger.has_room_for(other) {
+          not scores[other] > scores[chosen]
+            and (other >= chosen or scores[other] != scores[chosen])
+        }
+      }
+    :pass(:not_worthwhile) => (any option in 0..count { ledger.has_room_for(option) })
+      and every option in 0..count { not (ledger.has_room_for(option) and scores[option] > 0.0) }
+    :pass(:nothing_fits) => every option in 0..count { not ledger.has_room_for(option) }
+  }
 }
