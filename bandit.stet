@@ -53,6 +53,9 @@ pub type Bandit {
   claim 0 <= @rounds_left <= @plan.rounds - @books.issued
   claim @learner.is_for(@books)
 
+  // The learner waits for exactly the outcomes that can still be reported.
+  claim every option: Int { @learner.pending_picks(option) == @books.tickets_for(option) }
+
   // A ticket that has been settled is never pending again.
   claim every pub method {
     every ticket: Ticket {

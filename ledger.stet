@@ -87,6 +87,10 @@ pub fn Ledger.reserve(edit self, option: Size) -> Ticket {
   claim is_reserved(old @balances, @balances, @worst_cases[option])
   claim @pending.get(result.number) == option
   claim every other: Int {
+    @tickets_for(other) == (old self).tickets_for(other) + Int(other == option)
+  }
+
+  claim every other: Int {
     other == result.number or @pending.get(other) == (old @pending).get(other)
   }
 
@@ -117,6 +121,12 @@ pub fn Ledger.settle(edit self, ticket: Ticket, used: [Int]) -> Size fails Refus
     (old @pending).get(ticket.number) == result
       and is_spent(old @balances, @balances, @worst_cases[result], used)
       and @is_settled(ticket)
+  }
+
+  claim if succeeds {
+    every other: Int {
+      @tickets_for(other) == (old self).tickets_for(other) - Int(other == result)
+    }
   }
 
   claim @issued == old @issued and @worst_cases == old @worst_cases
@@ -232,6 +242,10 @@ pub spec fn is_spent(before: [Balance], after: [Balance], held: [Int], used: [In
         and after[resource].reserved == was.reserved - held[resource]
         and after[resource].remaining == was.remaining + held[resource] - used[resource]
     }
+}
+
+pub spec fn Ledger.tickets_for(self, option: Int) -> Int {
+  @pending.values().count(held => held == option)
 }
 
 pub spec fn Ledger.is_settled(self, ticket: Ticket) -> Bool {

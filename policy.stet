@@ -8,10 +8,10 @@ import ./pacer { Pacer, Progress }
 import ./tally { Tally, doubt }
 
 // What's known about one option. `optimism` is worked out again at the start of each round.
-type Arm { reward: Tally, uses: List<Tally>, pending: F64 = 0.0, optimism: F64 = 0.0 }
+type Arm { reward: Tally, uses: List<Tally>, pending: Size = 0, optimism: F64 = 0.0 }
 
 // A pending pick counts as a sample, or a whole batch would go to the least known option.
-fn Arm.samples(self) -> F64 { F64(@reward.count) + @pending }
+fn Arm.samples(self) -> F64 { F64(@reward.count) + F64(@pending) }
 
 // The means of an option's reports. `used` has one amount for each resource.
 pub data Estimate { reports: Int, reward: F64, used: List<F64> }
@@ -40,6 +40,7 @@ pub data Proposal { pick: Pick, binding: Size? }
 
 pub fn Policy.new(ledger: Ledger, largest_reward: F64) -> Policy {
   claim result.is_for(ledger)
+  claim every option: Int { result.pending_picks(option) == 0 }
 
   untried = Arm { reward: Tally(), uses: ledger.balances.map(_ => Tally()) }
   Policy {
@@ -57,6 +58,11 @@ pub fn Policy.propose(edit self, ledger: Ledger, rounds_left: Int) -> Proposal {
   claim @is_for(ledger)
   claim if result.pick is :option(option) {
     option < ledger.worst_cases.size and fits(ledger.worst_cases[option], ledger.balances)
+  }
+
+  claim every option: Int {
+    @pending_picks(option)
+      == (old self).pending_picks(option) + Int(result.pick is :option(picked) and picked == option)
   }
 
   claim if result.binding is some(resource) { resource < ledger.balances.size }
@@ -92,7 +98,7 @@ pub fn Policy.propose(edit self, ledger: Ledger, rounds_left: Int) -> Proposal {
   pick = best_that_fits(scores, ledger)
   match pick {
     :option(option) => {
-      @arms[option].pending += 1.0
+      @arms[option].pending += 1
       @trials += 1.0
     }
     // If everything looks like a loss, doubt has to keep growing, or nothing would be tried again.
@@ -112,9 +118,11 @@ pub fn Policy.propose(edit self, ledger: Ledger, rounds_left: Int) -> Proposal {
 // Records the outcome of a pending pick.
 pub fn Policy.learn(edit self, option: Size, reward: F64, used: [Int]) {
   require option < @arms.size and used.size == @pacers.size
+  proved require @pending_picks(option) > 0
+  claim @has_one_less_pending(old self, option)
 
   edit arm = @arms[option]
-  arm.pending -= 1.0
+  arm.pending -= 1
   arm.reward.add(reward)
   for resource, units in used {
     arm.uses[resource].add(F64(units))
@@ -125,8 +133,10 @@ pub fn Policy.learn(edit self, option: Size, reward: F64, used: [Int]) {
 // Drops a pending pick that will have no outcome.
 pub fn Policy.forget(edit self, option: Size) {
   require option < @arms.size
+  proved require @pending_picks(option) > 0
+  claim @has_one_less_pending(old self, option)
 
-  @arms[option].pending -= 1.0
+  @arms[option].pending -= 1
 }
 
 pub fn Policy.estimates(self) -> List<Estimate?> {
@@ -160,7 +170,7 @@ fn Policy.progress(self, ledger: Ledger, resource: Size) -> Progress {
     worst = F64(ledger.worst_cases[option][resource])
     if worst == 0.0 { continue }
     expected = arm.uses[resource].mean() else worst
-    used += arm.pending * expected
+    used += F64(arm.pending) * expected
     stranded = min(stranded, worst - expected)
     if arm.samples() > 0.0 { largest_use = max(largest_use, expected) }
 
@@ -268,6 +278,14 @@ fn best_that_fits(scores: [F64], ledger: Ledger) -> Pick {
 }
 
 // The claims are written in terms of these definitions, which are never compiled.
+
+pub spec fn Policy.pending_picks(self, option: Int) -> Int { @arms.get(option)?.pending else 0 }
+
+spec fn Policy.has_one_less_pending(self, before: Policy, option: Int) -> Bool {
+  every other: Int {
+    @pending_picks(other) == before.pending_picks(other) - Int(other == option)
+  }
+}
 
 // Whether this is the right pick from the first `count` options. A score that isn't a number loses.
 spec fn is_best_among(pick: Pick, count: Int, scores: [F64], ledger: Ledger) -> Bool {
