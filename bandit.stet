@@ -63,6 +63,13 @@ pub type Bandit {
     }
   }
 
+  // No call brings back units that were spent, or rounds that were played.
+  claim every pub method {
+    @rounds_left <= old @rounds_left
+      and @books.balances.size == (old @books).balances.size
+      and every at, was in (old @books).balances { @books.balances[at].spent >= was.spent }
+  }
+
   // The books are kept for the user's own budgets and worst cases.
   claim @books.balances.size == @plan.resources.size
     and every at, resource in @plan.resources { @books.balances[at].budget == resource.budget }
@@ -93,7 +100,7 @@ pub fn Bandit.new(plan: Plan) -> Bandit fails InvalidPlan {
 pub fn Bandit.choose(edit self) -> Decision fails NoRoundsLeft {
   claim fails == (old @rounds_left == 0)
   claim if fails { identical(self, old self) } else { @rounds_left == old @rounds_left - 1 }
-  claim identical(@plan, old @plan)
+  claim identical(@plan, old @plan) and @learner.knows_same_as(old @learner)
 
   claim if succeeds and result.choice is :offer(offer) {
     offer.option < @plan.options.size
@@ -147,6 +154,12 @@ pub fn Bandit.report(edit self, ticket: Ticket, reward: F64, used: [Int])
   claim if succeeds { @has_settled(old self, ticket, used) } else { identical(self, old self) }
   claim identical(@plan, old @plan) and @rounds_left == old @rounds_left
 
+  // The outcome is credited once, to the option that the ticket was issued for.
+  claim if succeeds {
+    (old self).pending_option(ticket) is some(offered)
+      and @learner.has_learned_once(old @learner, offered)
+  }
+
   if not reward.is_finite() { fail RewardNotFinite {} }
   option = @books.settle(ticket, used)
   @learner.learn(option, reward, used)
@@ -160,6 +173,7 @@ pub fn Bandit.cancel(edit self, ticket: Ticket) fails Refusal {
   claim succeeds == ((old self).pending_option(ticket) is not none)
   claim if succeeds { @has_settled(old self, ticket, nothing) } else { identical(self, old self) }
   claim identical(@plan, old @plan) and @rounds_left == old @rounds_left
+  claim @learner.knows_same_as(old @learner)
 
   option = @books.settle(ticket, List.filled(@books.balances.size, 0))
   @learner.forget(option)
@@ -171,7 +185,7 @@ pub fn Bandit.write_off(edit self, used: [Int]) fails Refusal {
   claim succeeds == can_write_off(used, old @books.balances)
   claim if succeeds { is_written_off(old @books.balances, @books.balances, used) }
   claim if fails { identical(self, old self) }
-  claim identical(@books.pending, old @books.pending)
+  claim identical(@books.pending, old @books.pending) and identical(@learner, old @learner)
   claim identical(@plan, old @plan) and @rounds_left == old @rounds_left
 
   @books.write_off(used)

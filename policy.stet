@@ -65,6 +65,7 @@ pub fn Policy.propose(edit self, ledger: Ledger, rounds_left: Int) -> Proposal {
       == (old self).pending_picks(option) + Int(result.pick is :option(picked) and picked == option)
   }
 
+  claim @knows_same_as(old self)
   claim if result.binding is some(resource) { resource < ledger.balances.size }
   claim (result.pick == :pass(:nothing_fits))
     == every worst_case in ledger.worst_cases { not fits(worst_case, ledger.balances) }
@@ -120,6 +121,7 @@ pub fn Policy.learn(edit self, option: Size, reward: F64, used: [Int]) {
   require option < @arms.size and used.size == @pacers.size
   proved require @pending_picks(option) > 0
   claim @has_one_less_pending(old self, option)
+  claim @has_learned_once(old self, option)
 
   edit arm = @arms[option]
   arm.pending -= 1
@@ -134,7 +136,7 @@ pub fn Policy.learn(edit self, option: Size, reward: F64, used: [Int]) {
 pub fn Policy.forget(edit self, option: Size) {
   require option < @arms.size
   proved require @pending_picks(option) > 0
-  claim @has_one_less_pending(old self, option)
+  claim @has_one_less_pending(old self, option) and @knows_same_as(old self)
 
   @arms[option].pending -= 1
 }
@@ -285,6 +287,24 @@ spec fn Policy.has_one_less_pending(self, before: Policy, option: Int) -> Bool {
   every other: Int {
     @pending_picks(other) == before.pending_picks(other) - Int(other == option)
   }
+}
+
+// Whether every option has the same record of rewards and uses as before.
+pub spec fn Policy.knows_same_as(self, before: Policy) -> Bool {
+  @arms.size == before.arms.size
+    and every option, arm in @arms { arm.knows_same_as(before.arms[option]) }
+}
+
+// Whether this option has one more report than before, and the others have the same records.
+pub spec fn Policy.has_learned_once(self, before: Policy, option: Int) -> Bool {
+  @arms.size == before.arms.size and every other, arm in @arms {
+    was = before.arms[other]
+    if other == option { arm.reward.count == was.reward.count + 1 } else { arm.knows_same_as(was) }
+  }
+}
+
+spec fn Arm.knows_same_as(self, before: Arm) -> Bool {
+  identical(@reward, before.reward) and identical(@uses, before.uses)
 }
 
 // Whether this is the right pick from the first `count` options. A score that isn't a number loses.

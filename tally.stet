@@ -15,6 +15,8 @@ pub fn Tally.new() -> Tally { Tally {} }
 
 // The value has to be finite.
 pub fn Tally.add(edit self, value: F64) {
+  claim @count == old @count + 1
+
   @count += 1
   if value == 0.0 { return }
   if value.abs() > @peak {
