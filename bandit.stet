@@ -204,7 +204,11 @@ pub fn Bandit.balances(self) -> [Balance] {
 
 // The reward that one unit of each resource has to earn, in the plan's order. It's 0 for a resource
 // that's keeping to its pace by itself.
-pub fn Bandit.prices(self) -> [F64] { @learner.prices }
+pub fn Bandit.prices(self) -> [F64] {
+  claim result.size == @plan.resources.size and every price in result { price != F64.infinity() }
+
+  @learner.prices
+}
 
 // What each option has paid and used on average, in the plan's order, or none if it has no reports.
 pub fn Bandit.estimates(self) -> List<Estimate?> { @learner.estimates() }

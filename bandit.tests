@@ -145,6 +145,47 @@ test "only the resource that's going too fast gets a price" {
   expect bandit.prices()[0] == 0.0 and bandit.prices()[1] > 0.0
 }
 
+test "the resource whose whole budget is worth most binds, though its unit price is lower" {
+  var bandit = cents_and_stock(1000, 8, [[400, 1]])
+  bandit.report(bandit.next_offer().ticket, 1.0, [400, 1])
+  expect bandit.choose().binding == "cents"
+  expect 0.0 < bandit.prices()[0] < bandit.prices()[1]
+}
+
+test "a tie between the resources that are worth most goes to the earlier one" {
+  var bandit = cents_and_stock(5, 5, [[1, 1]])
+  bandit.report(bandit.next_offer().ticket, 1.0, [1, 1])
+  expect bandit.choose().binding == "cents"
+  expect bandit.prices()[0] == bandit.prices()[1] and bandit.prices()[0] > 0.0
+}
+
+test "a resource with a price binds before one that keeps out the most promising option" {
+  var bandit = cents_and_stock(5, 1, [[0, 2], [1, 0]])
+  bandit.report(bandit.next_offer().ticket, 1.0, [1, 0])
+  expect bandit.choose().binding == "cents"
+}
+
+test "a resource doesn't bind by keeping out an option that looks like a loss" {
+  var bandit = cents_and_stock(1000, 100, [[0, 100], [0, 0]])
+
+  for round in 0..4 {
+    offer = bandit.next_offer()
+    expect offer.option == round % 2
+
+    // The third offer stays pending, and holds all of the stock.
+    if round != 2 { bandit.report(offer.ticket, -1.0, [0, 0]) }
+  }
+
+  expect bandit.choose() == Decision { choice: :pass(:not_worthwhile), binding: none }
+}
+
+test "a price that's too large for a float stops at the largest one" {
+  var bandit = Bandit(Plan { ..one_resource(100, 10, [1]).plan, largest_reward: 1.7e308 })
+  bandit.report(bandit.next_offer().ticket, 1.7e308, [1])
+  expect bandit.choose().binding == "cents"
+  expect bandit.prices() == [F64.max_value()]
+}
+
 test "canceling releases the whole reservation, once, and teaches nothing" {
   var bandit = one_resource(5, 100, [10, 20])
   offer = bandit.next_offer()

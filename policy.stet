@@ -26,6 +26,7 @@ pub type Policy {
   trials: F64 = 0.0,
 }
   claim every arm in @arms { arm.uses.size == @pacers.size }
+  claim @prices.size == @pacers.size and every price in @prices { price != F64.infinity() }
 
 pub type Pass =
   // No option's worst case fits what remains. Settling a pending ticket may change that.
@@ -90,7 +91,8 @@ pub fn Policy.propose(edit self, ledger: Ledger, rounds_left: Int) -> Proposal {
   }
 
   if top_reward > 0.0 {
-    @prices = @pacers.map(pacer => pacer.price * top_reward * scale)
+    // Rewards can be so large that a price would overflow. Picks only use the pacers' own prices.
+    @prices = @pacers.map(pacer => min(pacer.price * top_reward * scale, F64.max_value()))
   }
 
   scores =

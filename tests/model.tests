@@ -121,7 +121,7 @@ test "the books agree with the history of offers" (
 }
 
 // A share of 255 uses the whole worst case.
-test "amounts and rewards of any size leave the prices and estimates as numbers" (
+test "amounts and rewards of any size leave the prices and estimates finite" (
   budget: Int,
   worst_cases: List<Int>,
   outcomes: List<(F64, u8)>,
@@ -129,6 +129,7 @@ test "amounts and rewards of any size leave the prices and estimates as numbers"
 ) {
   plan = Plan {
     rounds: outcomes.size + spare_rounds,
+    largest_reward: each(0.0, 5e-324, F64.max_value()),
     resources: [Resource { name: "a", budget: budget & Int.max_value() }],
     options: worst_cases.map(units => Option {
       name: "option",
@@ -145,7 +146,7 @@ test "amounts and rewards of any size leave the prices and estimates as numbers"
       ])
     }
 
-    expect real.prices()[0] >= 0.0
+    expect 0.0 <= real.prices()[0] <= F64.max_value()
     expect real.estimates().all(estimate => (estimate?.reward else 0.0).is_finite())
   }
 }

@@ -161,6 +161,17 @@ test "the price comes close to what one more unit would really earn" {
   expect 0.7 * worth < run.halfway_prices[0] < 1.3 * worth
 }
 
+test "a price is in the user's own units of reward, for each unit of use" {
+  unit = each(1, 1_000_000)
+  prize = each(1e-200, 1.0, 50.0, 1e200)
+  arms: List<Arm> = [Arm { prize, chance: 0.2, uses: [Use { units: unit }] }]
+  run = World { budgets: [5000 * unit], arms }.play(1)
+
+  // Another `unit` would turn one pass into an offer.
+  worth = 0.2 * prize / F64(unit)
+  expect 0.7 * worth < run.halfway_prices[0] < 1.3 * worth
+}
+
 test "told how large a reward can be, it finds a rare prize beside a small steady one" {
   arms: List<Arm> = [
     Arm { prize: 0.01, chance: 1.0, uses: [] },
