@@ -186,6 +186,13 @@ test "a price that's too large for a float stops at the largest one" {
   expect bandit.prices() == [F64.max_value()]
 }
 
+test "a resource that goes too fast gets dearer, even in a round where nothing fits" {
+  var bandit = one_resource(10, 15, [10])
+  _ = bandit.next_offer()
+  expect bandit.choose() == Decision { choice: :pass(:nothing_fits), binding: "cents" }
+  expect bandit.prices()[0] > 0.0
+}
+
 test "canceling releases the whole reservation, once, and teaches nothing" {
   var bandit = one_resource(5, 100, [10, 20])
   offer = bandit.next_offer()

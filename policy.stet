@@ -20,8 +20,11 @@ pub type Policy {
   arms: List<Arm>,
   pacers: List<Pacer>,
   largest_reward: F64,
-  // What a unit of each resource had to earn, in the last round that had a reward to hope for.
+  // What a unit of each resource has to earn, as of the last round.
   pub readonly prices: List<F64>,
+  // The best reward on offer, in the last round that had one to hope for. It turns the pacers'
+  // prices into rewards, so that those keep moving through the rounds that have none.
+  last_top_reward: F64 = 0.0,
   // The rounds that could have taught something, which leaves out those that supplies ruled out.
   trials: F64 = 0.0,
 }
@@ -90,10 +93,10 @@ pub fn Policy.propose(edit self, ledger: Ledger, rounds_left: Int) -> Proposal {
     0.0
   }
 
-  if top_reward > 0.0 {
-    // Rewards can be so large that a price would overflow. Picks only use the pacers' own prices.
-    @prices = @pacers.map(pacer => min(pacer.price * top_reward * scale, F64.max_value()))
-  }
+  if top_reward > 0.0 { @last_top_reward = top_reward }
+
+  // Rewards can be so large that a price would overflow. Picks only use the pacers' own prices.
+  @prices = @pacers.map(pacer => min(pacer.price * @last_top_reward * scale, F64.max_value()))
 
   scores =
     List.filled_by(rewards.size, option => rewards[option] - top_reward * @cost(ledger, option))

@@ -1,0 +1,77 @@
+// Checks the prices and the resource that binds after any history, as a user sees them.
+
+import bandit { Bandit, Decision, Offer, Option, Plan, Resource }
+
+type Budget = Int where 0 <= it <= 200
+type WorstCase = Int where 0 <= it <= 20
+type Reward = Int where -3 <= it <= 3
+type SpareRounds = Int where 2 <= it <= 500
+
+// What happens after a round. A report is of the oldest pending offer, and its flags say which
+// resources it used in full.
+type Step = wait | report(Reward, Bool, Bool) | cancel
+
+data History {
+  budgets: (Budget, Budget),
+  worst_cases: List<(WorstCase, WorstCase)>,
+  steps: List<Step>,
+  spare_rounds: SpareRounds,
+}
+
+// Plays a round for each step, and shows `check` the bandit and its decision.
+fn History.play(self, check: fn(Bandit, Decision)) -> Bandit {
+  var shop = Bandit(Plan {
+    rounds: @steps.size + @spare_rounds,
+    resources: [
+      Resource { name: "a", budget: @budgets.0 },
+      Resource { name: "b", budget: @budgets.1 },
+    ],
+    options: @worst_cases.map(((a, b)) => Option { name: "option", worst_case: [a, b] }),
+  })
+
+  var pending = Deque<Offer>()
+  for step in @steps {
+    decision = shop.choose()
+    check(shop, decision)
+    if decision.choice is :offer(offer) { pending.push_back(offer) }
+    if step is :wait { continue }
+    oldest = pending.pop_front() else continue
+    if step is :report(reward, uses_a, uses_b) {
+      (a, b) = @worst_cases[oldest.option]
+      shop.report(oldest.ticket, F64(reward), [a * Int(uses_a), b * Int(uses_b)])
+    } else {
+      shop.cancel(oldest.ticket)
+    }
+  }
+
+  shop
+}
+
+fn check_binding(shop: Bandit, decision: Decision) {
+  // What's named when nothing fits is proved.
+  if decision.choice == :pass(:nothing_fits) { return }
+
+  worths = [0, 1].map(at => shop.prices()[at] * F64(shop.plan.resources[at].budget))
+  most = max(worths[0], worths[1])
+  named = shop.plan.resources.find_where(resource => resource.name == decision.binding)
+  if most > 0.0 {
+    expect named is some(at) and worths[at] >= most * (1.0 - 1e-12)
+  } else if named is some(at) {
+    expect shop.plan.options.any(option => option.worst_case[at] > shop.balances()[at].remaining)
+  }
+}
+
+test "the resource that binds is the one that's worth most at the prices shown" (history: History) {
+  _ = history.play(check_binding)
+}
+
+test "the prices keep up with the pace while every option looks like a loss" {
+  history = History {
+    budgets: (100, 0),
+    worst_cases: [(10, 0)],
+    steps: List.filled(300, Step.report(-1, true, false)),
+    spare_rounds: 2,
+  }
+
+  expect history.play(check_binding).prices() == [0.0, 0.0]
+}
