@@ -87,6 +87,17 @@ test "it passes rather than keep losing" {
   expect 1 < offers < 10
 }
 
+test "an option that began with losses is tried again, though its resource has a price" {
+  var bandit = one_resource(1000, 100, [1]), offers = 0
+  for _ in 0..1000 {
+    :offer(offer) = bandit.choose().choice else continue
+    offers += 1
+    bandit.report(offer.ticket, if offers <= 3 { -1.0 } else { 1.0 }, [1])
+  }
+
+  expect offers == 100
+}
+
 fn cents_and_stock(cents: Int, stock: Int, worst_cases: [List<Int>]) -> Bandit {
   Bandit(Plan {
     rounds: 10,

@@ -78,6 +78,20 @@ pub fn Ledger.shortage(self, option: Size) -> Size? {
   none
 }
 
+// Whether the option would fit if the pending tickets used nothing. If not, it never will.
+pub fn Ledger.may_yet_fit(self, option: Size) -> Bool {
+  require option < @worst_cases.size
+  claim result == every resource, balance in @balances {
+    @worst_cases[option][resource] <= balance.remaining + balance.reserved
+  }
+
+  for resource, balance in @balances {
+    if @worst_cases[option][resource] > balance.budget - balance.spent { return false }
+  }
+
+  true
+}
+
 // Sets the option's worst case aside, until the ticket is settled.
 pub fn Ledger.reserve(edit self, option: Size) -> Ticket {
   proved require option < @worst_cases.size and fits(@worst_cases[option], @balances)

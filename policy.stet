@@ -7,8 +7,16 @@ import ./ledger { Ledger, fits }
 import ./pacer { Pacer, Progress }
 import ./tally { Tally, doubt }
 
-// What's known about one option. `optimism` is worked out again at the start of each round.
-type Arm { reward: Tally, uses: List<Tally>, pending: Size = 0, optimism: F64 = 0.0 }
+// What's known about one option.
+type Arm {
+  reward: Tally,
+  uses: List<Tally>,
+  pending: Size = 0,
+  // These two are worked out again at the start of each round.
+  optimism: F64 = 0.0,
+  // Whether it can be counted on to use supplies, since it may yet fit and hasn't been a loss.
+  is_in_play: Bool = true,
+}
 
 // A pending pick counts as a sample, or a whole batch would go to the least known option.
 fn Arm.samples(self) -> F64 { F64(@reward.count) + F64(@pending) }
@@ -78,7 +86,10 @@ pub fn Policy.propose(edit self, ledger: Ledger, rounds_left: Int) -> Proposal {
     result.binding is some(resource) and ledger.keeps_out_most(resource)
   }
 
-  for edit arm in @arms { arm.optimism = doubt(arm.samples(), @trials) }
+  for option, edit arm in @arms {
+    arm.optimism = doubt(arm.samples(), @trials)
+    arm.is_in_play = (arm.reward.mean() else 0.0) >= 0.0 and ledger.may_yet_fit(option)
+  }
 
   for resource in 0..@pacers.size {
     progress = @progress(ledger, resource)
@@ -172,19 +183,22 @@ fn Policy.progress(self, ledger: Ledger, resource: Size) -> Progress {
   var used = F64(balance.spent), least_use = 1.0, largest_use = 1.0
 
   // The last units can't be spent, since an option needs room for more than it's expected to use.
-  var stranded = F64(balance.remaining)
+  var headroom = F64.infinity()
   for option, arm in @arms {
     worst = F64(ledger.worst_cases[option][resource])
     if worst == 0.0 { continue }
     expected = arm.uses[resource].mean() else worst
     used += F64(arm.pending) * expected
-    stranded = min(stranded, worst - expected)
+    if arm.is_in_play { headroom = min(headroom, worst - expected) }
     if arm.samples() > 0.0 { largest_use = max(largest_use, expected) }
 
     hoped = @optimistic_use(ledger, option, resource)
     if hoped > 0.0 { least_use = min(least_use, hoped) }
   }
 
+  // With no option in play there's still a pace, or a price could put off a loser's next trial for
+  // good.
+  stranded = if headroom.is_finite() { min(headroom, F64(balance.remaining)) } else { 0.0 }
   Progress { used, usable: F64(balance.remaining) - stranded, least_use, largest_use }
 }
 

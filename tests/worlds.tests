@@ -129,6 +129,24 @@ test "it paces what can really be spent, when the worst cases are far above the 
   expect run.reward > 0.95 * best and run.offers_between(9000, 10_000) > 280
 }
 
+test "an option that won't be offered doesn't make the others use up their supplies early" {
+  gloomy = Arm { chance: 0.5, uses: [Use { units: 2, worst_case: 3000 }, Use { units: 0 }] }
+  idle = each<Arm>(
+    // It never fits.
+    Arm { chance: 0.5, uses: [Use { units: 20_000 }, Use { units: 0 }] },
+    // It stops fitting before it's tried.
+    Arm { chance: 0.5, uses: [Use { units: 9999 }, Use { units: 0 }] },
+    // The other resource keeps it out.
+    Arm { chance: 0.5, uses: [Use { units: 1 }, Use { units: 1 }] },
+    // It's dropped as a loss.
+    Arm { prize: -1.0, chance: 1.0, uses: [Use { units: 2 }, Use { units: 0 }] },
+  )
+
+  run = World { budgets: [10_000, 0], arms: [gloomy, idle] }.play(1)
+  best = 7000.0 / 2.0 * 0.5
+  expect run.reward > 0.99 * best and run.offers_between(9000, 10_000) > 330
+}
+
 test "one costly trial doesn't leave the price too high to use the rest" {
   arms: List<Arm> = [
     Arm { prize: 0.1, chance: 1.0, uses: [Use { units: 1 }] },
