@@ -227,3 +227,10 @@ test "use beyond a worst case can be written off, but not from another offer's r
   expect bandit.write_off([]) fails :wrong_resource_count
   expect bandit.balances() == [Balance { budget: 25, spent: 13, reserved: 10, remaining: 2 }]
 }
+
+test "units that are written off count against the pace" {
+  var bandit = one_resource(10, 100, [1])
+  _ = bandit.choose()
+  bandit.write_off([50])
+  expect bandit.choose().binding == "cents" and bandit.prices()[0] > 0.0
+}

@@ -40,19 +40,58 @@ pub fn Pacer.new() -> Pacer { Pacer {} }
 
 // `rounds_left` includes the round that's starting.
 pub fn Pacer.start_round(edit self, progress: Progress, rounds_left: Int) {
-  excess = progress.used - @on_pace
+  spec was = old @pressure
+  spec highest = highest_pressure(progress)
+  spec excess = progress.used - old @on_pace
+  spec typical = (old self).typical_use() else progress.largest_use
+  spec is_ordinary =
+    is_in_range(excess, typical, progress.usable) and was.abs() <= 1000.0 and highest >= 0.0
 
-  // This is the usual step of multiplicative weights, one over the root of the number of uses left.
-  // An excess above the typical use counts as one large use, which keeps the move within the gain.
-  size = max(@typical_use() else progress.largest_use, excess.abs())
-  move = gain * excess / (size * max(progress.usable, size)).sqrt()
+  // The pressure never moves against the use, except to get back within its limits.
+  claim if is_ordinary and excess >= 0.0 { @pressure >= min(was, highest) }
+  claim if is_ordinary and excess <= 0.0 { @pressure <= max(was, lowest_pressure) }
 
-  // Pressure beyond what stops even the least use would only delay the price's coming down.
-  highest_pressure = (progress.largest_use / progress.least_use).log1p() + gain
-  @pressure = max(min(@pressure + move, highest_pressure), lowest_pressure)
-  @price = max(@pressure, 0.0).expm1() / progress.largest_use
+  // It moves with the use, unless it's at a limit or the excess could be lost in rounding.
+  claim if is_ordinary and excess >= least_excess(typical, progress.usable) and was < highest {
+    @pressure > was
+  }
+
+  claim if is_ordinary
+      and -excess >= least_excess(typical, progress.usable)
+      and was > lowest_pressure {
+    @pressure < was
+  }
+
+  claim identical(@price, price_at(@pressure, progress.largest_use))
+
+  move =
+    move_for(progress.used - @on_pace, @typical_use() else progress.largest_use, progress.usable)
+  @pressure = max(min(@pressure + move, highest_pressure(progress)), lowest_pressure)
+  @price = price_at(@pressure, progress.largest_use)
   @on_pace = progress.used + progress.usable / F64(rounds_left)
 }
+
+// This is the usual step of multiplicative weights, one over the root of the number of uses left.
+fn move_for(excess: F64, typical: F64, usable: F64) -> F64 {
+  claim if is_in_range(excess, typical, usable) {
+    result.abs() <= 10.0
+      and (if excess >= 0.0 { result >= 0.0 })
+      and (if excess <= 0.0 { result <= 0.0 })
+      and (if excess >= least_excess(typical, usable) { result >= 1e-10 })
+      and (if -excess >= least_excess(typical, usable) { result <= -1e-10 })
+  }
+
+  // An excess above the typical use counts as one large use, which keeps the move within the gain.
+  size = max(typical, excess.abs())
+  gain * excess / (size * max(usable, size)).sqrt()
+}
+
+// Pressure beyond what stops even the least use would only delay the price's coming down.
+fn highest_pressure(progress: Progress) -> F64 {
+  (progress.largest_use / progress.least_use).log1p() + gain
+}
+
+fn price_at(pressure: F64, largest_use: F64) -> F64 { max(pressure, 0.0).expm1() / largest_use }
 
 pub fn Pacer.note_use(edit self, units: F64) {
   if units == 0.0 { return }
@@ -64,3 +103,13 @@ pub fn Pacer.note_use(edit self, units: F64) {
 pub fn Pacer.typical_use(self) -> F64? {
   if @recent_use > 0.0 { @recent_squared_use / @recent_use } else { none }
 }
+
+// The claims are written in terms of these definitions, which are never compiled.
+
+// These ranges leave room for any amounts that fit in an Int.
+spec fn is_in_range(excess: F64, typical: F64, usable: F64) -> Bool {
+  excess.abs() <= 1e20 and 0.5 <= typical <= 1e20 and 0.0 <= usable <= 1e20
+}
+
+// A billionth of a typical use, or of what's left if that's more.
+spec fn least_excess(typical: F64, usable: F64) -> F64 { 1e-9 * max(typical, usable) }

@@ -37,3 +37,42 @@ test "a sudden huge use moves the pressure by no more than the gain" {
   pacer.advance(1, 999.0)
   expect 0.0 < pacer.pressure <= gain
 }
+
+// In thousandths. The highest pressure is about 46, where uses run from 1 to the largest Int.
+type Pressure = Int where -500 <= it <= 50_000
+
+test "more pressure means a higher price, once it's above zero" (a: Pressure, b: Pressure) {
+  largest_use = each(1.0, 20.0, F64(Int.max_value()))
+  low = price_at(F64(min(a, b)) / 1000.0, largest_use)
+  high = price_at(F64(max(a, b)) / 1000.0, largest_use)
+  expect 0.0 <= low <= high
+  expect (high > 0.0) == (max(a, b) > 0)
+  expect (high > low) == (a != b and max(a, b) > 0)
+}
+
+test "the pace shares what's usable evenly among the rounds that are left" {
+  var pacer = Pacer()
+  pacer.advance(96, 200.0)
+  expect pacer.on_pace == 400.0
+}
+
+test "a long quiet spell doesn't excuse a long busy one" {
+  var pacer = Pacer()
+  for round in 0..50 { pacer.advance(round, 0.0) }
+  for round in 50..60 { pacer.advance(round, 50.0 * F64(round - 49)) }
+  expect pacer.price > 0.0
+}
+
+test "a long busy spell raises the price enough to stop the least use, and not far beyond" {
+  var pacer = Pacer()
+  for round in 0..50 { pacer.advance(round, 20.0 * F64(round)) }
+  expect 1.0 < pacer.price < 10.0
+}
+
+test "choices that use none of a resource don't count toward its typical use" {
+  var pacer = Pacer()
+  pacer.note_use(100.0)
+  before = pacer
+  pacer.note_use(0.0)
+  expect pacer == before and pacer.typical_use() == 100.0
+}

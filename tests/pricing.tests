@@ -75,3 +75,21 @@ test "the prices keep up with the pace while every option looks like a loss" {
 
   expect history.play(check_binding).prices() == [0.0, 0.0]
 }
+
+type Loss = Int where 1 <= it <= 20
+
+test "having used more of a resource never makes it cheaper" (history: History, loss: Loss) {
+  var thrifty = history.play((_, _) => {})
+  at = each(0, 1)
+
+  // Prices are measured against the best option on offer, so the same ones have to fit in both.
+  room = thrifty.balances()[at].remaining - loss
+  if room < 0 or thrifty.plan.options.any(option => option.worst_case[at] > room) { return }
+
+  var wasteful = copy thrifty
+  wasteful.write_off([0, 1].map(resource => if resource == at { loss } else { 0 }))
+  _ = thrifty.choose()
+  _ = wasteful.choose()
+  expect wasteful.prices()[at] >= thrifty.prices()[at]
+  expect wasteful.prices()[1 - at] == thrifty.prices()[1 - at]
+}
