@@ -50,6 +50,17 @@ A pass is `:nothing_fits` if no option's worst case fits, and `:not_worthwhile` 
 
 A Bandit is a plain value that uses no clock, randomness or files, so the same calls always give the same answers. To restore one after a restart, replay its calls. A copy has its own books, and a ticket only means something to the bandit that issued it. `choose` takes time in proportion to options × resources: about 2 µs for 10 × 3, and 1 ms for 1000 × 20.
 
+**Late reports can leave part of a budget unspent.** The offers that are pending at the end hold their worst cases, and what they don't use comes back too late to offer again. With the demo's promotions over 10,000 rounds:
+
+| Reports are late by | Left of each budget | Reward, as a share of the best mix's |
+|-|-|-|
+| 20 rounds | under 1% | about 96% |
+| 200 rounds | about 4% | about 94% |
+| 1,000 rounds | about 20% | about 81% |
+| 3,000 rounds | 40 to 45% | about 62% |
+
+So report as soon as you know, and keep the worst cases close to the real use. Where they're exact, a delay strands nothing, and only slows the learning.
+
 It assumes that an option's odds don't change over time. It learns by trying, so a budget that covers only a few uses of each option goes mostly on exploring.
 
 ## What's proved

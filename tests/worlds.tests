@@ -1,7 +1,7 @@
 // Plays whole plans against simulated options, and compares the result with the best steady mix of
 // those options. Each `best` is that mix's reward, worked out by hand from the true means.
 
-import bandit { Bandit, Offer, Option, Plan, Resource }
+import bandit { Balance, Bandit, Offer, Option, Plan, Resource }
 import random
 
 // Uses `units` with the given chance, and otherwise none.
@@ -16,6 +16,8 @@ data World {
   arms: List<Arm>,
   // Reports are made in batches, after this many rounds.
   batch: Int = 1,
+  // No outcome is known until this many rounds after its offer.
+  delay: Int = 0,
   largest_reward: F64 = 0.0,
 }
 
@@ -26,6 +28,8 @@ data Run {
   offer_rounds: List<Int> = [],
   bindings: List<Text?> = [],
   halfway_prices: List<F64> = [],
+  // As of the last round, before the outcomes that were still to come.
+  closing_balances: List<Balance> = [],
 }
 
 fn World.plan(self) -> Plan {
@@ -43,7 +47,7 @@ fn World.plan(self) -> Plan {
 }
 
 fn World.play(self, seed: Int) -> Run {
-  var run = Run { bandit: Bandit(@plan()) }, rng = random.new(seed), pending = List<Offer>()
+  var run = Run { bandit: Bandit(@plan()) }, rng = random.new(seed), pending = Deque<(Int, Offer)>()
   for round in 0..@rounds {
     decision = run.bandit.choose()
     run.bindings.push(decision.binding)
@@ -51,18 +55,26 @@ fn World.play(self, seed: Int) -> Run {
     if decision.choice is :offer(offer) {
       run.reward += @arms[offer.option].prize * @arms[offer.option].chance
       run.offer_rounds.push(round)
-      pending.push(offer)
+      pending.push_back((round, offer))
     }
 
     if (round + 1) % @batch != 0 { continue }
-    for offer in replace(edit pending, []) {
-      arm = @arms[offer.option]
-      used = arm.uses.map(use => if rng.chance(use.chance) { use.units } else { 0 })
-      run.bandit.report(offer.ticket, if rng.chance(arm.chance) { arm.prize } else { 0.0 }, used)
+    while pending.first() is some((offered, _))
+        and offered + @delay <= round
+        and pending.pop_front() is some((_, offer)) {
+      @report(edit run.bandit, offer, edit rng)
     }
   }
 
+  run.closing_balances = copy run.bandit.balances()
+  for (_, offer) in pending { @report(edit run.bandit, offer, edit rng) }
   run
+}
+
+fn World.report(self, edit shop: Bandit, offer: Offer, edit rng: random.Rng) {
+  arm = @arms[offer.option]
+  used = arm.uses.map(use => if rng.chance(use.chance) { use.units } else { 0 })
+  shop.report(offer.ticket, if rng.chance(arm.chance) { arm.prize } else { 0.0 }, used)
 }
 
 fn Run.offers_between(self, first_round: Int, end_round: Int) -> Int {
@@ -199,4 +211,44 @@ test "told how large a reward can be, it finds a rare prize beside a small stead
   run = World { budgets: [], arms, largest_reward: 100.0 }.play(each(0..10))
   best = 10_000.0 * 100.0 * 0.05
   expect run.reward > 0.97 * best
+}
+
+// The demo's promotions: a banner, a small coupon, a large one and a mug. They use cents and mugs.
+const promotions: List<Arm> = [
+  Arm { chance: 0.05, uses: [Use { units: 0 }, Use { units: 0 }] },
+  Arm { chance: 0.25, uses: [Use { units: 200, chance: 0.25 }, Use { units: 0 }] },
+  Arm { chance: 0.4, uses: [Use { units: 1000, chance: 0.4 }, Use { units: 0 }] },
+  Arm { chance: 0.3, uses: [Use { units: 50, chance: 0.3 }, Use { units: 1, chance: 0.3 }] },
+]
+
+test "late reports leave unspent only what the last offers had to hold back" {
+  (delay, most_unspent, least_earned) =
+    each((20, 0.02, 0.92), (200, 0.08, 0.88), (1000, 0.24, 0.78), (3000, 0.48, 0.6))
+  run = World { budgets: [250_000, 600], arms: promotions, delay }.play(each(0..3))
+  best = 2000.0 * 0.3 + 4400.0 * 0.25 + 3600.0 * 0.05
+  expect run.reward > least_earned * best
+
+  for at, closing in run.closing_balances {
+    // All but a hundredth is spent or reserved when the rounds end.
+    expect closing.remaining <= closing.budget / 100
+    expect F64(run.bandit.balances()[at].remaining) < most_unspent * F64(closing.budget)
+  }
+}
+
+test "late reports leave nothing unspent if the worst cases are exact" {
+  arms =
+    [(0.9, 10), (0.5, 2), (0.3, 5)].map(((chance, units)) => Arm { chance, uses: [Use { units }] })
+  (delay, least_earned) = each((1000, 0.97), (3000, 0.94))
+  run = World { budgets: [60_000], arms, delay }.play(each(0..3))
+  best = 5000.0 * 0.9 + 5000.0 * 0.5
+  expect run.reward > least_earned * best and run.offers_between(9000, 10_000) > 950
+  expect run.bandit.balances()[0].remaining < 60
+}
+
+test "supplies last to the end even if no report comes before it" {
+  arms: List<Arm> = [Arm { chance: 0.5, uses: [Use { units: 10, chance: 0.5 }] }]
+  run = World { budgets: [20_000], arms, delay: 10_000 }.play(1)
+  for tenth in 0..10 {
+    expect 180 < run.offers_between(tenth * 1000, tenth * 1000 + 1000) < 260
+  }
 }
