@@ -252,3 +252,9 @@ test "supplies last to the end even if no report comes before it" {
     expect 180 < run.offers_between(tenth * 1000, tenth * 1000 + 1000) < 260
   }
 }
+
+test "supplies last when an offer only rarely uses a unit" {
+  arms: List<Arm> = [Arm { chance: 0.5, uses: [Use { units: 1, chance: 0.02 }] }]
+  run = World { budgets: [50], arms }.play(each(0..3))
+  expect run.bandit.balances()[0].spent >= 48 and run.offers_between(9000, 10_000) > 0
+}

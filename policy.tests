@@ -1,0 +1,35 @@
+// Gives the option one pick that's reported, as a round would if it chose that option.
+fn Policy.try_out(edit self, edit ledger: Ledger, option: Size, reward: F64, used: Int) {
+  @arms[option].pending += 1
+  @learn(ledger.settle(ledger.reserve(option), [used]), reward, [used])
+}
+
+// What the pace of the next round is taken from.
+fn Policy.next_usable(edit self, ledger: Ledger) -> F64 {
+  if @propose(ledger, 10).pick is :option(option) { @forget(option) }
+  @progress(ledger, 0).usable
+}
+
+test "the pace leaves out the least headroom that an option needs, even one that has paid nothing" {
+  var ledger = Ledger([100], [[20], [30], [40]]), policy = Policy(ledger, 0.0)
+  policy.try_out(edit ledger, 0, 1.0, 2)
+  policy.try_out(edit ledger, 1, 0.0, 25)
+  policy.try_out(edit ledger, 2, 1.0, 3)
+  expect policy.next_usable(ledger) == 70.0 - 5.0
+}
+
+test "an option's headroom still counts while pending offers keep it out" {
+  var ledger = Ledger([100], [[60]]), policy = Policy(ledger, 0.0)
+  policy.try_out(edit ledger, 0, 1.0, 2)
+  expect policy.propose(ledger, 10).pick == :option(0)
+  _ = ledger.reserve(0)
+
+  // 38 units remain, and the option needs 58 to spare.
+  expect policy.next_usable(ledger) == 0.0
+}
+
+test "rounds in which nothing fits don't add to the doubt about any option" {
+  var ledger = Ledger([5], [[10]]), policy = Policy(ledger, 0.0)
+  expect policy.propose(ledger, 10).pick == :pass(:nothing_fits)
+  expect policy.trials == 0.0
+}
