@@ -3,6 +3,7 @@
 ## Open questions about the spec
 - **What if a choice uses more than its stated worst case?** The report is refused and its reservation stays, since the excess may have been promised to another pending choice. The user can report the worst case, and write off the excess from what remains. The books never show more than the budget as spent.
 - **What range do rewards have?** The spec gives none, so any finite number is accepted, including a loss. The plan's optional `largest_reward` only guides exploration.
+- **Should it spend ahead of the pace when reports are late?** It doesn't, so what the last pending offers hold and don't use is left over: about a fifth of each budget in the demo, if reports are 1,000 rounds late. Spending earlier would use more, but leave less for the last rounds, and the spec asks that supplies last.
 
 ## Rules that must always hold
 1. I'm only offered an option whose worst case fits what remains after my pending choices, so I never go over a budget.
@@ -15,8 +16,9 @@
 
 ## Other rules
 - The resource that binds is the one whose whole budget is worth most at the current prices. If none has a price, it's the one that keeps out the most promising option, if any does. If nothing fits, it's the one that keeps out the most options. A tie goes to the earlier resource.
-- The pace is what remains, shared evenly among the rounds that are left. Units that a worst case needs as headroom are left out, so a budget can end with about one worst case unspent for each pending offer.
+- The pace is what remains, shared evenly among the rounds that are left. Units that a worst case needs as headroom are left out, so a budget can end with about one worst case unspent for each pending offer. The headroom is the least that's needed by an option that may yet fit, and whose mean reward isn't a loss.
 - Pacing is by price, so use can run a little ahead of the pace or behind it. Only the budgets are hard limits.
+- A price is a share of the best reward on offer, spread over the largest usual use, so it can also move when those estimates do. In a round with no reward to hope for, it still follows the pace, and is measured against the last reward that there was.
 - A pass is worth zero, so an option that keeps losing is dropped, and only tried again now and then.
 - A tie between options goes to the earlier one.
 - Two resources can't have the same name. Two options can, since an offer also gives its position.

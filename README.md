@@ -33,7 +33,7 @@ fn main() {
 }
 ```
 
-Amounts are whole units, listed in the order of the plan's resources. A reward is any finite number. `largest_reward` is optional and isn't a limit, but give it if the big rewards are rare, or the bandit may give up on an option before it has seen one. demo/main.stet is a fuller program, with random outcomes and late reports.
+Amounts are whole units, listed in the order of the plan's resources. A reward is any finite number. `largest_reward` is optional and isn't a limit, but give it if the big rewards are rare, or the bandit may give up on an option before it has seen one. Keep it within about ten times the real rewards, since a far larger one keeps the bandit exploring. demo/main.stet is a fuller program, with random outcomes and late reports.
 
 | Call | What it does |
 |-|-|
@@ -43,7 +43,7 @@ Amounts are whole units, listed in the order of the plan's resources. A reward i
 | `cancel(ticket)` | Settles a ticket whose offer wasn't carried out. It spends nothing and learns nothing, and the round isn't given back. |
 | `write_off(used)` | Spends remaining units outside any offer. If a choice overran its worst case, report the worst case and write off the excess. |
 | `balances()` | Each resource's budget, and its spent, reserved and remaining units. |
-| `prices()` | The reward that one unit of each resource has to earn. |
+| `prices()` | The reward that one unit of each resource has to earn, as of the last round. A price too large for a float is given as the largest float. |
 | `estimates()` | Each option's mean reward and use, or none if it has no reports. |
 
 A pass is `:nothing_fits` if no option's worst case fits, and `:not_worthwhile` if none that fits looks worth its cost. Either uses up the round, and later rounds may have offers again.
@@ -61,15 +61,26 @@ A Bandit is a plain value that uses no clock, randomness or files, so the same c
 
 So report as soon as you know, and keep the worst cases close to the real use. Where they're exact, a delay strands nothing, and only slows the learning.
 
-It assumes that an option's odds don't change over time. It learns by trying, so a budget that covers only a few uses of each option goes mostly on exploring.
+It assumes that an option's odds don't change over time. It learns by trying, so a budget that covers only a few uses of each option goes mostly on exploring. An option whose worst case is a large part of a budget can stop fitting well before the end, if the pace counts on a smaller option to use the last units and that one is rarely offered.
 
 ## What's proved
 - An option is offered only if its worst case fits what remains after the pending choices. The pass is `:nothing_fits` exactly when no option does.
 - For every resource, spent, reserved and remaining units add up exactly to the budget, and none of them is negative. The reserved units are exactly the worst cases of the pending offers.
 - A report is accepted exactly when its ticket is pending, its reward is finite, and each amount is between zero and the worst case. It spends just those amounts, and leaves the other tickets alone.
 - A ticket is settled at most once, whatever calls are made (proved.stet).
-- A call that's refused changes nothing.
+- A call that's refused changes nothing, and no call brings back spent units or played rounds.
 - `choose` answers once for each planned round, and then fails.
+- When there are options and none fits, the resource that's named is the one that keeps out the most, and the earliest of those that tie.
+
+These proofs about the learner stop short of what you see:
+- For each option, the learner waits for exactly as many outcomes as there are pending tickets. An accepted report adds one to its own option's count of reports, and no other call changes what's recorded of any option. The means that `estimates()` gives are only tested.
+- Of the options that fit, it picks the one with the highest score above zero, and the earliest of those that tie. The scores are only tested.
+- Each price comes from a *pressure*. That rises in a round when the resource's use is ahead of its pace, and falls when it's behind, unless it's at a limit or the gap is under a billionth of what's left or of a typical use. This is proved for one round's step (pacer.stet), given figures in the range of real amounts. Working out the use and the pace, and that more pressure means a higher price, are only tested.
+- No price is infinite. That none is negative or NaN is only tested.
 
 ## What's only tested
-The estimates, the prices, which of the options that fit is offered, when it passes instead, and which resource is named are only tested. So is how well it learns, and how long supplies last. tests/worlds.tests plays simulated plans of 10,000 rounds, and compares them with the best steady mix of options for someone who knows the odds. It requires 95% of that reward or more, and 88% where the budget covers only one round in four.
+Besides those, tests alone cover the size and unit of a price, which resource is named when something fits, and which reason a refusal gives. They also cover how well it learns, and how long supplies last.
+
+tests/worlds.tests plays simulated plans, mostly of 10,000 rounds, and compares them with the best steady mix of options for someone who knows the odds. It requires 95% of that reward or more, and 88% where the budget covers only one round in four. Its tests of late reports require less: with the demo's promotions, from 92% for a delay of 20 rounds to 60% for one of 3,000.
+
+tests/model.tests compares the books with a plain history, and tests/pricing.tests checks the prices and the resource that binds, both after generated series of calls.
