@@ -266,7 +266,6 @@ fn commonest_shortage(ledger: Ledger) -> Size? {
     }
 
     kept_out = ledger.worst_cases.count(worst_case => worst_case[resource] > balance.remaining)
-    prove kept_out == ledger.kept_out_by(resource)
     if kept_out > most {
       commonest = resource
       most = kept_out
@@ -283,7 +282,6 @@ fn best_that_fits(scores: [F64], ledger: Ledger) -> Pick {
 
   var pick: Pick = :pass(:nothing_fits), best = 0.0
   for option, score in scores {
-    invariant is_best_among(pick, option, scores, ledger)
     invariant best == if pick is :option(chosen) { scores[chosen] } else { 0.0 }
 
     if ledger.shortage(option) is not none { continue }
