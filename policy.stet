@@ -189,7 +189,7 @@ fn Policy.progress(self, ledger: Ledger, resource: Size) -> Progress {
     if worst == 0.0 { continue }
     expected = arm.uses[resource].mean() else worst
     used += F64(arm.pending) * expected
-    if arm.is_in_play { headroom = min(headroom, worst - expected) }
+    if worst - expected < headroom and arm.is_in_play { headroom = worst - expected }
     if arm.samples() > 0.0 { largest_use = max(largest_use, expected) }
 
     hoped = @optimistic_use(ledger, option, resource)
@@ -284,6 +284,8 @@ fn best_that_fits(scores: [F64], ledger: Ledger) -> Pick {
   for option, score in scores {
     invariant best == if pick is :option(chosen) { scores[chosen] } else { 0.0 }
 
+    // Once something fits, an option that can't win needn't be checked.
+    if not score > best and pick is not :pass(:nothing_fits) { continue }
     if ledger.shortage(option) is not none { continue }
     if score > best {
       pick = :option(option)
