@@ -26,6 +26,8 @@ data Run {
   bandit: Bandit,
   reward: F64 = 0.0,
   offer_rounds: List<Int> = [],
+  // For each option, the rounds in which it was offered.
+  rounds_by_option: List<List<Int>>,
   bindings: List<Text?> = [],
   halfway_prices: List<F64> = [],
   // As of the last round, before the outcomes that were still to come.
@@ -47,7 +49,8 @@ fn World.plan(self) -> Plan {
 }
 
 fn World.play(self, seed: Int) -> Run {
-  var run = Run { bandit: Bandit(@plan()) }, rng = random.new(seed), pending = Deque<(Int, Offer)>()
+  var run = Run { bandit: Bandit(@plan()), rounds_by_option: @arms.map(_ => List<Int>()) }
+  var rng = random.new(seed), pending = Deque<(Int, Offer)>()
   for round in 0..@rounds {
     decision = run.bandit.choose()
     run.bindings.push(decision.binding)
@@ -55,6 +58,7 @@ fn World.play(self, seed: Int) -> Run {
     if decision.choice is :offer(offer) {
       run.reward += @arms[offer.option].prize * @arms[offer.option].chance
       run.offer_rounds.push(round)
+      run.rounds_by_option[offer.option].push(round)
       pending.push_back((round, offer))
     }
 
@@ -79,6 +83,10 @@ fn World.report(self, edit shop: Bandit, offer: Offer, edit rng: random.Rng) {
 
 fn Run.offers_between(self, first_round: Int, end_round: Int) -> Int {
   @offer_rounds.count(round => first_round <= round < end_round)
+}
+
+fn Run.offers_of(self, option: Int, since: Int = 0) -> Int {
+  @rounds_by_option[option].count(round => round >= since)
 }
 
 // On average these use 10, 2 and 5 units. The first pays most, and the second most for each unit.
@@ -257,4 +265,11 @@ test "supplies last when an offer only rarely uses a unit" {
   arms: List<Arm> = [Arm { chance: 0.5, uses: [Use { units: 1, chance: 0.02 }] }]
   run = World { budgets: [50], arms }.play(each(0..3))
   expect run.bandit.balances()[0].spent >= 48 and run.offers_between(9000, 10_000) > 0
+}
+
+test "one option's heavy losses don't keep it from telling the others apart" {
+  ruinous = Arm { prize: -1000.0, chance: 1.0, uses: [] }
+  arms: List<Arm> = [Arm { chance: 0.9, uses: [] }, Arm { chance: 0.1, uses: [] }, ruinous]
+  run = World { budgets: [], arms }.play(each(0..3))
+  expect run.offers_of(1) < 100 and run.offers_of(2) < 10
 }
