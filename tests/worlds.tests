@@ -273,3 +273,27 @@ test "one option's heavy losses don't keep it from telling the others apart" {
   run = World { budgets: [], arms }.play(each(0..3))
   expect run.offers_of(1) < 100 and run.offers_of(2) < 10
 }
+
+type Prize = Int where -3 <= it <= 3
+type SmallUse = Int where 0 <= it <= 5
+type FewOptions = List<(Prize, SmallUse)> where 1 <= it.size <= 4
+type SmallBudget = Int where 500 <= it <= 5000
+type Magnitude = Int where 0 <= it <= 300
+
+test "an option that only loses takes almost nothing from what the others earn" (
+  options: FewOptions,
+  budget: SmallBudget,
+  magnitude: Magnitude,
+) {
+  arms =
+    options.map(((prize, units)) => Arm { prize: F64(prize), chance: 1.0, uses: [Use { units }] })
+  loser = Arm { prize: -3.0 * F64(10).powi(magnitude), chance: 1.0, uses: [Use { units: 0 }] }
+  alone = World { rounds: 1000, budgets: [budget], arms }.play(1)
+  beside = World { rounds: 1000, budgets: [budget], arms: arms + [loser] }.play(1)
+
+  var earned = 0.0
+  for option, arm in arms { earned += arm.prize * F64(beside.offers_of(option)) }
+
+  // The loser's own trials take a few rounds.
+  expect beside.offers_of(arms.size) < 10 and earned >= alone.reward - 50.0
+}
