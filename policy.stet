@@ -10,6 +10,8 @@ import ./tally { Tally, doubt }
 // What's known about one option.
 type Arm {
   reward: Tally,
+  // The same rewards, with each loss counted as zero.
+  gains: Tally,
   uses: List<Tally>,
   pending: Size = 0,
   // These two are worked out again at the start of each round.
@@ -20,6 +22,16 @@ type Arm {
 
 // A pending pick counts as a sample, or a whole batch would go to the least known option.
 fn Arm.samples(self) -> F64 { F64(@reward.count) + F64(@pending) }
+
+// The most that it could plausibly pay on average, in multiples of `scale`.
+fn Arm.hoped_reward(self, scale: F64) -> F64 {
+  peak = @reward.peak
+  if peak <= scale { return @reward.upper_bound(scale, @optimism) }
+
+  // It has lost more than the scale. That may have been bad luck, so it's doubted at its own size,
+  // but it's no reason to hope for more than if the option had never lost at all.
+  min(@reward.upper_bound(peak, @optimism) * peak / scale, @gains.upper_bound(scale, @optimism))
+}
 
 // The means of an option's reports. `used` has one amount for each resource.
 pub data Estimate { reports: Int, reward: F64, used: List<F64> }
@@ -54,7 +66,7 @@ pub fn Policy.new(ledger: Ledger, largest_reward: F64) -> Policy {
   claim result.is_for(ledger)
   claim every option: Int { result.pending_picks(option) == 0 }
 
-  untried = Arm { reward: Tally(), uses: ledger.balances.map(_ => Tally()) }
+  untried = Arm { reward: Tally(), gains: Tally(), uses: ledger.balances.map(_ => Tally()) }
   Policy {
     arms: ledger.worst_cases.map(_ => untried),
     pacers: ledger.balances.map(_ => Pacer()),
@@ -97,7 +109,7 @@ pub fn Policy.propose(edit self, ledger: Ledger, rounds_left: Int) -> Proposal {
   }
 
   scale = @reward_scale()
-  rewards = @arms.map(arm => arm.reward.upper_bound(scale, arm.optimism))
+  rewards = @arms.map(arm => arm.hoped_reward(scale))
   top_reward = if best_that_fits(rewards, ledger) is :option(option) {
     rewards[option]
   } else {
@@ -142,6 +154,7 @@ pub fn Policy.learn(edit self, option: Size, reward: F64, used: [Int]) {
   edit arm = @arms[option]
   arm.pending -= 1
   arm.reward.add(reward)
+  arm.gains.add(max(reward, 0.0))
   for resource, units in used {
     arm.uses[resource].add(F64(units))
     @pacers[resource].note_use(F64(units))
@@ -168,12 +181,16 @@ pub fn Policy.is_for(self, ledger: Ledger) -> Bool {
   @arms.size == ledger.worst_cases.size and @pacers.size == ledger.balances.size
 }
 
-// Rewards have no fixed range, so they're measured against the largest that's been seen or
-// foretold.
+// Rewards have no fixed range, so they're measured against the largest gain that's been seen or
+// foretold. Until there's one, the losses of the option that risks least are the only guide.
 fn Policy.reward_scale(self) -> F64 {
-  var peak = @largest_reward
-  for arm in @arms { peak = max(peak, arm.reward.peak) }
-  if peak > 0.0 { peak } else { 1.0 }
+  var gain = @largest_reward, least_peak = F64.infinity()
+  for arm in @arms {
+    gain = max(gain, arm.gains.peak)
+    if arm.reward.peak > 0.0 { least_peak = min(least_peak, arm.reward.peak) }
+  }
+
+  if gain > 0.0 { gain } else if least_peak.is_finite() { least_peak } else { 1.0 }
 }
 
 fn Policy.progress(self, ledger: Ledger, resource: Size) -> Progress {
@@ -323,7 +340,9 @@ pub spec fn Policy.has_learned_once(self, before: Policy, option: Int) -> Bool {
 }
 
 spec fn Arm.knows_same_as(self, before: Arm) -> Bool {
-  identical(@reward, before.reward) and identical(@uses, before.uses)
+  identical(@reward, before.reward)
+    and identical(@gains, before.gains)
+    and identical(@uses, before.uses)
 }
 
 // Whether this is the right pick from the first `count` options. A score that isn't a number loses.
