@@ -98,6 +98,20 @@ test "an option that began with losses is tried again, though its resource has a
   expect offers == 100
 }
 
+test "an option that began with losses is tried again, though another has rare offers" {
+  var bandit = one_resource(1000, 5, [0, 1]), offers = 0
+  for _ in 0..1000 {
+    :offer(offer) = bandit.choose().choice else continue
+    is_unlucky_one = offer.option == 0
+    if is_unlucky_one { offers += 1 }
+    bandit.report(offer.ticket, if is_unlucky_one and offers <= 3 { -1.0 } else { 1.0 }, [
+      offer.option,
+    ])
+  }
+
+  expect offers > 900
+}
+
 fn cents_and_stock(cents: Int, stock: Int, worst_cases: [List<Int>]) -> Bandit {
   Bandit(Plan {
     rounds: 10,
