@@ -7,8 +7,9 @@ import random
 // Uses `units` with the given chance, and otherwise none.
 data Use { units: Int, chance: F64 = 1.0, worst_case: Int? = none }
 
-// Pays `prize` with the given chance, and otherwise nothing.
-data Arm { prize: F64 = 1.0, chance: F64, uses: List<Use> }
+// Pays `prize` with the given chance, and otherwise nothing. It loses as much on its first
+// `unlucky` reports.
+data Arm { prize: F64 = 1.0, chance: F64, uses: List<Use>, unlucky: Int = 0 }
 
 data World {
   rounds: Int = 10_000,
@@ -78,7 +79,9 @@ fn World.play(self, seed: Int) -> Run {
 fn World.report(self, edit shop: Bandit, offer: Offer, edit rng: random.Rng) {
   arm = @arms[offer.option]
   used = arm.uses.map(use => if rng.chance(use.chance) { use.units } else { 0 })
-  shop.report(offer.ticket, if rng.chance(arm.chance) { arm.prize } else { 0.0 }, used)
+  reward = if rng.chance(arm.chance) { arm.prize } else { 0.0 }
+  is_unlucky = arm.unlucky > 0 and (shop.estimates()[offer.option]?.reports else 0) < arm.unlucky
+  shop.report(offer.ticket, if is_unlucky { -arm.prize } else { reward }, used)
 }
 
 fn Run.offers_between(self, first_round: Int, end_round: Int) -> Int {
@@ -296,4 +299,30 @@ test "an option that only loses takes almost nothing from what the others earn" 
 
   // The loser's own trials take a few rounds.
   expect beside.offers_of(arms.size) < 10 and earned >= alone.reward - 50.0
+}
+
+type Unlucky = Int where 1 <= it <= 3
+type FewUses = Int where 0 <= it <= 20
+type Rivals = List<(Prize, FewUses)> where it.size <= 3
+
+test "early losses aren't final, whatever scarce options there are beside it" (
+  unlucky: Unlucky,
+  units: SmallUse,
+  rivals: Rivals,
+) {
+  // Each option has a resource to itself. The first has enough for every round.
+  budgets = [1000 * units] + rivals.map(((_, uses)) => Int(uses))
+  arms = List.filled_by(budgets.size, own => {
+    uses = List.filled_by(budgets.size, at => Use {
+      units: if at != own { 0 } else if own == 0 { units } else { 1 },
+    })
+
+    if own == 0 {
+      Arm { prize: 3.0, chance: 1.0, uses, unlucky }
+    } else {
+      Arm { prize: F64(rivals[own - 1].0), chance: 1.0, uses }
+    }
+  })
+
+  expect World { rounds: 1000, budgets, arms }.play(1).offers_of(0) > 800
 }
