@@ -14,6 +14,8 @@ type Arm {
   gains: Tally,
   uses: List<Tally>,
   pending: Size = 0,
+  // The passes that could have been trials of it, while it looked like a loss.
+  missed_trials: F64 = 0.0,
   // These two are worked out again at the start of each round.
   optimism: F64 = 0.0,
   // Whether it can be counted on to use supplies, since it may yet fit and hasn't been a loss.
@@ -22,6 +24,23 @@ type Arm {
 
 // A pending pick counts as a sample, or a whole batch would go to the least known option.
 fn Arm.samples(self) -> F64 { F64(@reward.count) + F64(@pending) }
+
+fn Arm.is_a_loss(self) -> Bool { (@reward.mean() else 0.0) < 0.0 }
+
+// How many of the rounds that are left the unspent supplies could cover, if it had them to itself.
+fn Arm.affordable_rounds(self, ledger: Ledger, rounds_left: Int) -> F64 {
+  require @uses.size == ledger.balances.size
+
+  var rounds = F64(rounds_left)
+  for resource, balance in ledger.balances {
+    use = @uses[resource].mean() else 0.0
+    if use > 0.0 {
+      rounds = min(rounds, F64(balance.budget - balance.spent) / use)
+    }
+  }
+
+  rounds
+}
 
 // The most that it could plausibly pay on average, in multiples of `scale`.
 fn Arm.hoped_reward(self, scale: F64) -> F64 {
@@ -99,8 +118,8 @@ pub fn Policy.propose(edit self, ledger: Ledger, rounds_left: Int) -> Proposal {
   }
 
   for option, edit arm in @arms {
-    arm.optimism = doubt(arm.samples(), @trials)
-    arm.is_in_play = (arm.reward.mean() else 0.0) >= 0.0 and ledger.may_yet_fit(option)
+    arm.optimism = doubt(arm.samples(), @trials + arm.missed_trials)
+    arm.is_in_play = not arm.is_a_loss() and ledger.may_yet_fit(option)
   }
 
   for resource in 0..@pacers.size {
@@ -131,7 +150,14 @@ pub fn Policy.propose(edit self, ledger: Ledger, rounds_left: Int) -> Proposal {
       @trials += 1.0
     }
     // If everything looks like a loss, doubt has to keep growing, or nothing would be tried again.
-    :pass(:not_worthwhile) => if top_reward == 0.0 { @trials += 1.0 }
+    :pass(:not_worthwhile) if top_reward == 0.0 => @trials += 1.0
+    // Nor can a loss wait on picks that another option's supplies make rare. The pass counts as far
+    // as the loser's own supplies allow, so that a small budget isn't spent on retries.
+    :pass(:not_worthwhile) => for option, edit arm in @arms {
+      if arm.is_a_loss() and ledger.shortage(option) is none {
+        arm.missed_trials += arm.affordable_rounds(ledger, rounds_left) / F64(rounds_left)
+      }
+    }
     :pass(:nothing_fits) => {}
   }
 
