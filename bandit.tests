@@ -204,6 +204,18 @@ test "a resource doesn't bind by keeping out an option that looks like a loss" {
   expect bandit.choose() == Decision { choice: :pass(:not_worthwhile), binding: none }
 }
 
+test "a resource that's gone doesn't bind if only a worthless option needs it" {
+  var bandit = one_resource(1000, 100_000, [0, 1])
+  for round in 0..1000 {
+    if round == 100 { bandit.write_off([bandit.balances()[0].remaining]) }
+    decision = bandit.choose()
+    expect decision.binding is none and bandit.prices() == [0.0]
+    if decision.choice is :offer(offer) {
+      bandit.report(offer.ticket, [1.0, 0.0][offer.option], [offer.option])
+    }
+  }
+}
+
 test "a price that's too large for a float stops at the largest one" {
   var bandit = Bandit(Plan { ..one_resource(100, 10, [1]).plan, largest_reward: 1.7e308 })
   bandit.report(bandit.next_offer().ticket, 1.7e308, [1])
