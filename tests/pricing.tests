@@ -65,6 +65,37 @@ test "the resource that binds is the one that's worth most at the prices shown" 
   _ = history.play(check_binding)
 }
 
+// Whether more of the resource could pay, as far as anyone knows from the estimates.
+fn Bandit.could_use_more_of(self, at: Int) -> Bool {
+  estimates = @estimates()
+  for option, estimate in estimates {
+    if @plan.options[option].worst_case[at] <= @balances()[at].remaining { continue }
+    known = estimate else return true
+    if known.reward > 0.0 and estimates.all(other => (other?.reward else 0.0) <= known.reward) {
+      return true
+    }
+  }
+
+  false
+}
+
+test "a resource that can't be used again has no price, and only binds if more of it could pay" (
+  history: History,
+) {
+  _ = history.play((shop, decision) => {
+    unspent = shop.balances().map(balance => balance.budget - balance.spent)
+    possible =
+      shop.plan.options.filter(option => [0, 1].all(at => option.worst_case[at] <= unspent[at]))
+    for at, resource in shop.plan.resources {
+      if possible.any(option => option.worst_case[at] > 0) { continue }
+      expect shop.prices()[at] == 0.0
+      if decision.binding == resource.name and decision.choice != :pass(:nothing_fits) {
+        expect shop.could_use_more_of(at)
+      }
+    }
+  })
+}
+
 test "the prices keep up with the pace while every option looks like a loss" {
   history = History {
     budgets: (100, 0),
