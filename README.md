@@ -75,7 +75,7 @@ It assumes that an option's odds don't change over time. It learns by trying, so
 These proofs about the learner stop short of what you see:
 - For each option, the learner waits for exactly as many outcomes as there are pending tickets. An accepted report adds one to its own option's count of reports, and no other call changes what's recorded of any option. The means that `estimates()` gives are only tested.
 - Of the options that fit, it picks the one with the highest score above zero, and the earliest of those that tie. The scores are only tested.
-- Each price comes from a *pressure*. That rises in a round when the resource's use is ahead of its pace, and falls when it's behind, unless it's at a limit or the gap is under a billionth of what's left or of a typical use. This is proved for one round's step (pacer.stet), given figures in the range of real amounts. Working out the use, the pace and the upper limit, and that more pressure means a higher price, are only tested.
+- Each price comes from a *pressure*. That rises in a round when the resource's use is ahead of its pace, and falls when it's behind, unless it's at a limit or the gap is under a billionth of what's left or of a typical use. This is proved for one round's step (pacer.stet), given figures in the range of real amounts. The step is skipped, and the price is 0, once no option can use the resource again. Working out the use, the pace and the upper limit, when to skip the step, and that more pressure means a higher price, are only tested.
 - No price is infinite. That none is negative or NaN is only tested.
 
 ## What's only tested

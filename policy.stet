@@ -16,8 +16,9 @@ type Arm {
   pending: Size = 0,
   // The passes that could have been trials of it, while it looked like a loss.
   missed_trials: F64 = 0.0,
-  // These two are worked out again at the start of each round.
+  // These are worked out again at the start of each round.
   optimism: F64 = 0.0,
+  may_yet_fit: Bool = true,
   // Whether it can be counted on to use supplies, since it may yet fit and hasn't been a loss.
   is_in_play: Bool = true,
 }
@@ -119,12 +120,18 @@ pub fn Policy.propose(edit self, ledger: Ledger, rounds_left: Int) -> Proposal {
 
   for option, edit arm in @arms {
     arm.optimism = doubt(arm.samples(), @trials + arm.missed_trials)
-    arm.is_in_play = not arm.is_a_loss() and ledger.may_yet_fit(option)
+    arm.may_yet_fit = ledger.may_yet_fit(option)
+    arm.is_in_play = arm.may_yet_fit and not arm.is_a_loss()
   }
 
   for resource in 0..@pacers.size {
-    progress = @progress(ledger, resource)
-    @pacers[resource].start_round(progress, rounds_left)
+    if @has_use_for(ledger, resource) {
+      progress = @progress(ledger, resource)
+      @pacers[resource].start_round(progress, rounds_left)
+    } else {
+      // There's no pace left to fall behind, so a price would never come down by itself.
+      @pacers[resource] = Pacer()
+    }
   }
 
   scale = @reward_scale()
@@ -164,7 +171,7 @@ pub fn Policy.propose(edit self, ledger: Ledger, rounds_left: Int) -> Proposal {
   binding = if pick is :pass(:nothing_fits) {
     commonest_shortage(ledger)
   } else {
-    @dearest(ledger) else { favorites_shortage(rewards, ledger) }
+    @dearest(ledger) else { @favorites_shortage(ledger) }
   }
 
   Proposal { pick, binding }
@@ -217,6 +224,17 @@ fn Policy.reward_scale(self) -> F64 {
   }
 
   if gain > 0.0 { gain } else if least_peak.is_finite() { least_peak } else { 1.0 }
+}
+
+// Whether an option that needs the resource may yet fit. If not, none ever will.
+fn Policy.has_use_for(self, ledger: Ledger, resource: Size) -> Bool {
+  require @is_for(ledger) and resource < @pacers.size
+
+  for option, arm in @arms {
+    if arm.may_yet_fit and ledger.worst_cases[option][resource] > 0 { return true }
+  }
+
+  false
 }
 
 fn Policy.progress(self, ledger: Ledger, resource: Size) -> Progress {
@@ -280,10 +298,12 @@ fn Policy.dearest(self, ledger: Ledger) -> Size? {
   if worths[resource] > 0.0 { resource } else { none }
 }
 
-// The resource that keeps out the most promising option, if one does.
-fn favorites_shortage(rewards: [F64], ledger: Ledger) -> Size? {
-  require rewards.size == ledger.worst_cases.size
+// The resource that keeps out the most promising option, if one does. That goes by what an option
+// has paid, since doubt about one that's kept out only grows, however worthless it has been.
+fn Policy.favorites_shortage(self, ledger: Ledger) -> Size? {
+  require @is_for(ledger)
 
+  rewards = @arms.map(arm => arm.reward.mean() else F64.infinity())
   favorite = try rewards.find_max_by(reward => reward)
   if rewards[favorite] > 0.0 { ledger.shortage(favorite) } else { none }
 }
