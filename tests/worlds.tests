@@ -326,3 +326,13 @@ test "early losses aren't final, whatever scarce options there are beside it" (
 
   expect World { rounds: 1000, budgets, arms }.play(1).offers_of(0) > 800
 }
+
+test "what's left after one huge choice still lasts" {
+  arms: List<Arm> = [
+    Arm { chance: 0.5, uses: [Use { units: 1 }] },
+    Arm { chance: 1.0, uses: [Use { units: 1000 }] },
+  ]
+  run = World { budgets: [1100], arms }.play(1)
+  expect run.offers_of(1) == 1 and run.offers_of(0) == 100
+  expect 45 < run.offers_of(0, since: 5000) < 60
+}
