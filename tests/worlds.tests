@@ -336,3 +336,24 @@ test "what's left after one huge choice still lasts" {
   expect run.offers_of(1) == 1 and run.offers_of(0) == 100
   expect 45 < run.offers_of(0, since: 5000) < 60
 }
+
+type Leftover = Int where 50 <= it <= 400
+type Doublings = Int where 0 <= it <= 40
+type Delay = Int where 0 <= it <= 300
+
+test "supplies last after a one-off choice of any size, however late it's reported" (
+  leftover: Leftover,
+  doublings: Doublings,
+  delay: Delay,
+) {
+  huge = 1 << doublings
+  steady = Arm { chance: 0.5, uses: [Use { units: 1 }, Use { units: 0 }] }
+  one_off = Arm { chance: 1.0, uses: [Use { units: huge }, Use { units: 1 }] }
+  run = World { rounds: 2000, budgets: [huge + leftover, 1], arms: [one_off, steady], delay }.play(
+    1
+  )
+  expect run.offers_of(0) == 1 and run.offers_of(1) >= leftover - 2
+
+  // An even pace would leave half for the second half.
+  expect run.offers_of(1, since: 1000) > leftover / 3
+}
