@@ -18,7 +18,7 @@
 - The resource that binds is the one whose whole budget is worth most at the current prices. If none has a price, it's the one that keeps out the most promising option, if any does. That's the first option with no reports, or else the one with the best mean reward above zero. If nothing fits, it's the one that keeps out the most options. A tie goes to the earlier resource.
 - The pace is what remains, shared evenly among the rounds that are left. Units that a worst case needs as headroom are left out, so a budget can end with about one worst case unspent for each pending offer. The headroom is the least that's needed by an option that may yet fit, and whose mean reward isn't a loss.
 - Pacing is by price, so use can run a little ahead of the pace or behind it. Only the budgets are hard limits.
-- A price is a share of the best reward on offer, spread over the largest usual use, so it can also move when those estimates do. In a round with no reward to hope for, it still follows the pace, and is measured against the last reward that there was.
+- A price is a share of the best reward on offer, spread over the largest usual use that there's still room for, so it can also move when those estimates do. In a round with no reward to hope for, it still follows the pace, and is measured against the last reward that there was.
 - A resource has no price once every option that needs it can never fit again.
 - A pass is worth zero, so an option that keeps losing is dropped, and only tried again now and then, ever more rarely. Those trials don't wait on other options' supplies, and each can lose again.
 - Options are explored in the hope of the largest gain that's been seen or foretold. One option's losses don't make it explore the others more.

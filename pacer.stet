@@ -34,6 +34,8 @@ pub data Progress {
   // The range of what one choice is thought to use, if it uses any. Both are positive.
   least_use: F64,
   largest_use: F64,
+  // The most that one choice has used, of those that can still be made.
+  peak_use: F64,
 }
 
 pub fn Pacer.new() -> Pacer { Pacer {} }
@@ -43,7 +45,7 @@ pub fn Pacer.start_round(edit self, progress: Progress, rounds_left: Int) {
   spec was = old @pressure
   spec highest = highest_pressure(progress)
   spec excess = progress.used - old @on_pace
-  spec typical = (old self).typical_use() else progress.largest_use
+  spec typical = (old self).coming_use(progress)
   spec is_ordinary =
     is_in_range(excess, typical, progress.usable) and was.abs() <= 1000.0 and highest >= 0.0
 
@@ -64,8 +66,7 @@ pub fn Pacer.start_round(edit self, progress: Progress, rounds_left: Int) {
 
   claim identical(@price, price_at(@pressure, progress.largest_use))
 
-  move =
-    move_for(progress.used - @on_pace, @typical_use() else progress.largest_use, progress.usable)
+  move = move_for(progress.used - @on_pace, @coming_use(progress), progress.usable)
   @pressure = max(min(@pressure + move, highest_pressure(progress)), lowest_pressure)
   @price = price_at(@pressure, progress.largest_use)
   @on_pace = progress.used + progress.usable / F64(rounds_left)
@@ -102,6 +103,11 @@ pub fn Pacer.note_use(edit self, units: F64) {
 // The mean of the recent uses, weighted by their sizes, since the large ones are what jolt a price.
 pub fn Pacer.typical_use(self) -> F64? {
   if @recent_use > 0.0 { @recent_squared_use / @recent_use } else { none }
+}
+
+// The typical use from now on. Recent ones are no guide where they're too large to happen again.
+fn Pacer.coming_use(self, progress: Progress) -> F64 {
+  min(@typical_use() else progress.largest_use, progress.peak_use)
 }
 
 // The claims are written in terms of these definitions, which are never compiled.

@@ -1,6 +1,13 @@
 // Starts the given round of 100, with a budget of 1000 and so a pace of 10.
 fn Pacer.advance(edit self, round: Int, used: F64) {
-  progress = Progress { used, usable: 1000.0 - used, least_use: 1.0, largest_use: 20.0 }
+  progress = Progress {
+    used,
+    usable: 1000.0 - used,
+    least_use: 1.0,
+    largest_use: 20.0,
+    peak_use: 20.0,
+  }
+
   @start_round(progress, 100 - round)
 }
 

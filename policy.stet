@@ -19,6 +19,8 @@ type Arm {
   // These are worked out again at the start of each round.
   optimism: F64 = 0.0,
   may_yet_fit: Bool = true,
+  // Whether it will fit if the pending picks use what they're expected to.
+  should_fit: Bool = true,
   // Whether it can be counted on to use supplies, since it may yet fit and hasn't been a loss.
   is_in_play: Bool = true,
 }
@@ -118,9 +120,14 @@ pub fn Policy.propose(edit self, ledger: Ledger, rounds_left: Int) -> Proposal {
     result.binding is some(resource) and ledger.keeps_out_most(resource)
   }
 
+  leftovers = List.filled_by(@pacers.size, at => {
+    F64(ledger.balances[at].budget - ledger.balances[at].spent) - @pending_use(ledger, at)
+  })
+
   for option, edit arm in @arms {
     arm.optimism = doubt(arm.samples(), @trials + arm.missed_trials)
     arm.may_yet_fit = ledger.may_yet_fit(option)
+    arm.should_fit = is_within(ledger.worst_cases[option], leftovers)
     arm.is_in_play = arm.may_yet_fit and not arm.is_a_loss()
   }
 
@@ -241,7 +248,7 @@ fn Policy.progress(self, ledger: Ledger, resource: Size) -> Progress {
   require @is_for(ledger) and resource < @pacers.size
 
   balance = ledger.balances[resource]
-  var used = F64(balance.spent), least_use = 1.0, largest_use = 1.0
+  var least_use = 1.0, largest_use = 1.0, peak_use = 1.0, smallest_mean = F64.infinity()
 
   // The last units can't be spent, since an option needs room for more than it's expected to use.
   var headroom = F64.infinity()
@@ -249,18 +256,58 @@ fn Policy.progress(self, ledger: Ledger, resource: Size) -> Progress {
     worst = F64(ledger.worst_cases[option][resource])
     if worst == 0.0 { continue }
     expected = arm.uses[resource].mean() else worst
-    used += F64(arm.pending) * expected
     if worst - expected < headroom and arm.is_in_play { headroom = worst - expected }
-    if arm.samples() > 0.0 { largest_use = max(largest_use, expected) }
+    if arm.samples() > 0.0 {
+      smallest_mean = min(smallest_mean, expected)
+
+      // A use that can't happen again would make the others look too small to put a price on.
+      if arm.should_fit {
+        largest_use = max(largest_use, expected)
+        peak_use = max(peak_use, arm.uses[resource].peak)
+      }
+    }
 
     hoped = @optimistic_use(ledger, option, resource)
     if hoped > 0.0 { least_use = min(least_use, hoped) }
   }
 
+  // Even if none of them should fit, the price has to be on the scale of their uses.
+  if smallest_mean.is_finite() { largest_use = max(largest_use, smallest_mean) }
+
   // With no option in play there's still a pace, or a price could put off a loser's next trial for
   // good.
   stranded = if headroom.is_finite() { min(headroom, F64(balance.remaining)) } else { 0.0 }
-  Progress { used, usable: F64(balance.remaining) - stranded, least_use, largest_use }
+  Progress {
+    used: F64(balance.spent) + @pending_use(ledger, resource),
+    usable: F64(balance.remaining) - stranded,
+    least_use,
+    largest_use,
+    peak_use: max(peak_use, largest_use),
+  }
+}
+
+// What the pending picks are expected to use.
+fn Policy.pending_use(self, ledger: Ledger, resource: Size) -> F64 {
+  require @is_for(ledger) and resource < @pacers.size
+
+  var use = 0.0
+  for option, arm in @arms {
+    if arm.pending == 0 { continue }
+    use += F64(arm.pending)
+      * (arm.uses[resource].mean() else F64(ledger.worst_cases[option][resource]))
+  }
+
+  use
+}
+
+fn is_within(units: [Int], limits: [F64]) -> Bool {
+  require units.size == limits.size
+
+  for resource, limit in limits {
+    if F64(units[resource]) > limit { return false }
+  }
+
+  true
 }
 
 // An option with no reports is taken to use half of what recent choices did. Its worst case may be
