@@ -357,3 +357,16 @@ test "supplies last after a one-off choice of any size, however late it's report
   // An even pace would leave half for the second half.
   expect run.offers_of(1, since: 1000) > leftover / 3
 }
+
+test "a worthless option with a small worst case doesn't make the good ones run out early" {
+  arms: List<Arm> = [
+    Arm { chance: 0.5, uses: [Use { units: 2, worst_case: 15_000 }] },
+    Arm { chance: 0.8, uses: [Use { units: 8, worst_case: 15_000 }] },
+    Arm { chance: 0.0, uses: [Use { units: 1 }] },
+  ]
+
+  // The first two can only spend 25,000 units.
+  run = World { budgets: [40_000], arms }.play(each(0..3))
+  best = 10_000.0 * 0.5 + 5000.0 / 6.0 * 0.3
+  expect run.reward > 0.97 * best and run.offers_of(0, since: 9000) > 850
+}
