@@ -370,3 +370,39 @@ test "a worthless option with a small worst case doesn't make the good ones run 
   best = 10_000.0 * 0.5 + 5000.0 / 6.0 * 0.3
   expect run.reward > 0.97 * best and run.offers_of(0, since: 9000) > 850
 }
+
+type Headroom = Int where 100 <= it <= 2000
+type Uses = Int where 1 <= it <= 5
+
+test "supplies last unless an option that needs less headroom can put the last units to use" (
+  headroom: Headroom,
+  units: Uses,
+  scarce_uses: FewUses?,
+) {
+  gloomy = Arm { chance: 1.0, uses: [Use { units: 2, worst_case: 2 + headroom }, Use { units: 0 }] }
+
+  // Either it pays well but can only be offered a few times, or it pays nothing.
+  small = Arm {
+    chance: if scarce_uses is none { 0.0 } else { 1.0 },
+    uses: [Use { units }, Use { units: 1 }],
+  }
+
+  budgets: List<Int> = [2000 + headroom, if scarce_uses is some(uses) { Int(uses) } else { 2000 }]
+  run = World { rounds: 2000, budgets, arms: [gloomy, small] }.play(1)
+
+  // An even pace would leave it about 200 offers for the last fifth.
+  expect run.offers_of(0, since: 1600) > 150
+}
+
+test "the last units go to an option that needs less headroom, if it pays nearly as well" (
+  headroom: Headroom,
+) {
+  arms: List<Arm> = [
+    Arm { chance: 1.0, uses: [Use { units: 2, worst_case: 2 + headroom }] },
+    Arm { prize: 0.8, chance: 1.0, uses: [Use { units: 2 }] },
+  ]
+
+  run = World { rounds: 4000, budgets: [2000 + headroom], arms }.play(1)
+  best = 1000.0 + F64(headroom / 2) * 0.8
+  expect run.reward > 0.97 * best and run.offers_between(3600, 4000) > 80
+}
