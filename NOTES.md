@@ -16,7 +16,7 @@
 
 ## Other rules
 - The resource that binds is the one whose whole budget is worth most at the current prices. If none has a price, it's the one that keeps out the most promising option, if any does. That's the first option with no reports, or else the one with the best mean reward above zero. If nothing fits, it's the one that keeps out the most options. A tie goes to the earlier resource.
-- The pace is what remains, shared evenly among the rounds that are left. Units that a worst case needs as headroom are left out, so a budget can end with about one worst case unspent for each pending offer. The headroom is the least that's needed by an option that may yet fit, and whose mean reward isn't a loss.
+- The pace is what remains, shared evenly among the rounds that are left. Units that a worst case needs as headroom are left out, so a budget can end with about one worst case unspent for each pending offer. The headroom is that of the options that the resource has gone to, of those that may yet fit and whose mean reward isn't a loss. It's less if one that needs less could use the last units, by as many as it could get through and as far as it pays as well for them.
 - Pacing is by price, so use can run a little ahead of the pace or behind it. Only the budgets are hard limits.
 - A price is a share of the best reward on offer, spread over the largest usual use that there's still room for, so it can also move when those estimates do. In a round with no reward to hope for, it still follows the pace, and is measured against the last reward that there was.
 - A resource has no price once every option that needs it can never fit again.

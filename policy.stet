@@ -21,6 +21,7 @@ type Arm {
   may_yet_fit: Bool = true,
   // Whether it will fit if the pending picks use what they're expected to.
   should_fit: Bool = true,
+  affordable_rounds: F64 = 0.0,
   // Whether it can be counted on to use supplies, since it may yet fit and hasn't been a loss.
   is_in_play: Bool = true,
 }
@@ -31,7 +32,7 @@ fn Arm.samples(self) -> F64 { F64(@reward.count) + F64(@pending) }
 fn Arm.is_a_loss(self) -> Bool { (@reward.mean() else 0.0) < 0.0 }
 
 // How many of the rounds that are left the unspent supplies could cover, if it had them to itself.
-fn Arm.affordable_rounds(self, ledger: Ledger, rounds_left: Int) -> F64 {
+fn Arm.rounds_covered(self, ledger: Ledger, rounds_left: Int) -> F64 {
   require @uses.size == ledger.balances.size
 
   var rounds = F64(rounds_left)
@@ -128,6 +129,7 @@ pub fn Policy.propose(edit self, ledger: Ledger, rounds_left: Int) -> Proposal {
     arm.optimism = doubt(arm.samples(), @trials + arm.missed_trials)
     arm.may_yet_fit = ledger.may_yet_fit(option)
     arm.should_fit = is_within(ledger.worst_cases[option], leftovers)
+    arm.affordable_rounds = arm.rounds_covered(ledger, rounds_left)
     arm.is_in_play = arm.may_yet_fit and not arm.is_a_loss()
   }
 
@@ -169,7 +171,7 @@ pub fn Policy.propose(edit self, ledger: Ledger, rounds_left: Int) -> Proposal {
     // as the loser's own supplies allow, so that a small budget isn't spent on retries.
     :pass(:not_worthwhile) => for option, edit arm in @arms {
       if arm.is_a_loss() and ledger.shortage(option) is none {
-        arm.missed_trials += arm.affordable_rounds(ledger, rounds_left) / F64(rounds_left)
+        arm.missed_trials += arm.affordable_rounds / F64(rounds_left)
       }
     }
     :pass(:nothing_fits) => {}
@@ -249,14 +251,10 @@ fn Policy.progress(self, ledger: Ledger, resource: Size) -> Progress {
 
   balance = ledger.balances[resource]
   var least_use = 1.0, largest_use = 1.0, peak_use = 1.0, smallest_mean = F64.infinity()
-
-  // The last units can't be spent, since an option needs room for more than it's expected to use.
-  var headroom = F64.infinity()
   for option, arm in @arms {
     worst = F64(ledger.worst_cases[option][resource])
     if worst == 0.0 { continue }
     expected = arm.uses[resource].mean() else worst
-    if worst - expected < headroom and arm.is_in_play { headroom = worst - expected }
     if arm.samples() > 0.0 {
       smallest_mean = min(smallest_mean, expected)
 
@@ -274,9 +272,7 @@ fn Policy.progress(self, ledger: Ledger, resource: Size) -> Progress {
   // Even if none of them should fit, the price has to be on the scale of their uses.
   if smallest_mean.is_finite() { largest_use = max(largest_use, smallest_mean) }
 
-  // With no option in play there's still a pace, or a price could put off a loser's next trial for
-  // good.
-  stranded = if headroom.is_finite() { min(headroom, F64(balance.remaining)) } else { 0.0 }
+  stranded = min(@headroom(ledger, resource), F64(balance.remaining))
   Progress {
     used: F64(balance.spent) + @pending_use(ledger, resource),
     usable: F64(balance.remaining) - stranded,
@@ -284,6 +280,47 @@ fn Policy.progress(self, ledger: Ledger, resource: Size) -> Progress {
     largest_use,
     peak_use: max(peak_use, largest_use),
   }
+}
+
+// The last units can't be spent, since an option needs room for more than it's expected to use.
+// This is how many of them the pace shouldn't count on.
+fn Policy.headroom(self, ledger: Ledger, resource: Size) -> F64 {
+  require @is_for(ledger) and resource < @pacers.size
+
+  scale = @reward_scale()
+  var least = F64.infinity(), spent = 0.0, weighted = 0.0, earned = 0.0
+  for option, arm in @arms {
+    worst = F64(ledger.worst_cases[option][resource])
+    if worst == 0.0 or not arm.is_in_play { continue }
+    use = arm.uses[resource].mean() else worst
+    reports = F64(arm.reward.count)
+    least = min(least, worst - use)
+    spent += reports * use
+    weighted += reports * use * (worst - use)
+    earned += reports * ((arm.reward.mean() else 0.0) / scale)
+  }
+
+  // With no option in play there's still a pace, or a price could put off a loser's next trial for
+  // good.
+  if spent == 0.0 {
+    return if least.is_finite() { least } else { 0.0 }
+  }
+
+  // The options that the resource goes to need this much. One that needs less can go on after them.
+  // It counts for the units that it could get through, as far as it pays as well for them.
+  usual = weighted / spent
+  var saved = 0.0
+  for option, arm in @arms {
+    use = arm.uses[resource].mean() else 0.0
+    if use == 0.0 or not arm.is_in_play { continue }
+    spare = usual - (F64(ledger.worst_cases[option][resource]) - use)
+    if spare <= saved { continue }
+    would_earn = (arm.reward.mean() else 0.0) / scale * (spent / use)
+    worth = if would_earn >= earned { 1.0 } else { would_earn / earned }
+    saved = max(saved, min(spare, use * arm.affordable_rounds) * worth)
+  }
+
+  usual - saved
 }
 
 // What the pending picks are expected to use.

@@ -10,12 +10,17 @@ fn Policy.next_usable(edit self, ledger: Ledger) -> F64 {
   @progress(ledger, 0).usable
 }
 
-test "the pace leaves out the least headroom that an option needs, even one that has paid nothing" {
-  var ledger = Ledger([100], [[20], [30], [40]]), policy = Policy(ledger, 0.0)
-  policy.try_out(edit ledger, 0, 1.0, 2)
-  policy.try_out(edit ledger, 1, 0.0, 25)
-  policy.try_out(edit ledger, 2, 1.0, 3)
-  expect policy.next_usable(ledger) == 70.0 - 5.0
+test "the pace leaves out the least headroom that an option needs, as far as that one pays" {
+  // For each unit, the second option pays nothing, half the average or more than the average.
+  (reward, headroom) = each((0.0, 15.0), (1.0, 10.625), (4.0, 5.0))
+  var ledger = Ledger([100], [[20], [15], [45]]), policy = Policy(ledger, 0.0)
+  policy.try_out(edit ledger, 0, 1.0, 5)
+  policy.try_out(edit ledger, 1, reward, 10)
+  policy.try_out(edit ledger, 2, 2.0, 5)
+
+  // Weighted by use, the headrooms of 15, 5 and 40 come to 16.25. The first option pays above
+  // the average when the second pays nothing, so no more than its 15 is left out.
+  expect policy.next_usable(ledger) == 80.0 - headroom
 }
 
 test "an option's headroom still counts while pending offers keep it out" {
