@@ -260,3 +260,16 @@ test "units that are written off count against the pace" {
   bandit.write_off([50])
   expect bandit.choose().binding == "cents" and bandit.prices()[0] > 0.0
 }
+
+test "what's left after a huge write-off is still offered at its pace" {
+  var bandit = one_resource(1000, Int.max_value(), [1]), offers = 0
+  bandit.write_off([Int.max_value() - 500])
+  for round in 0..1000 {
+    if round == 500 { expect 220 < offers < 280 }
+    :offer(offer) = bandit.choose().choice else continue
+    offers += 1
+    bandit.report(offer.ticket, 1.0, [1])
+  }
+
+  expect offers == 500
+}
