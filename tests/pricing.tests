@@ -1,6 +1,6 @@
 // Checks the prices and the resource that binds after any history, as a user sees them.
 
-import bandit { Bandit, Decision, Offer, Option, Plan, Resource }
+import bandit { Bandit, Choice, Decision, Offer, Option, Plan, Resource }
 
 type Budget = Int where 0 <= it <= 200
 type WorstCase = Int where 0 <= it <= 20
@@ -18,17 +18,19 @@ data History {
   spare_rounds: SpareRounds,
 }
 
-// Plays a round for each step, and shows `check` the bandit and its decision.
-fn History.play(self, check: fn(Bandit, Decision)) -> Bandit {
+// Plays a round for each step, and shows `check` the bandit and its decision. The first resource
+// starts with `spoiled` extra units, which are written off at once.
+fn History.play(self, check: fn(Bandit, Decision), spoiled: Int = 0) -> Bandit {
   var shop = Bandit(Plan {
     rounds: @steps.size + @spare_rounds,
     resources: [
-      Resource { name: "a", budget: @budgets.0 },
+      Resource { name: "a", budget: @budgets.0 + spoiled },
       Resource { name: "b", budget: @budgets.1 },
     ],
     options: @worst_cases.map(((a, b)) => Option { name: "option", worst_case: [a, b] }),
   })
 
+  shop.write_off([spoiled, 0])
   var pending = Deque<Offer>()
   for step in @steps {
     decision = shop.choose()
@@ -123,4 +125,19 @@ test "having used more of a resource never makes it cheaper" (history: History, 
   _ = wasteful.choose()
   expect wasteful.prices()[at] >= thrifty.prices()[at]
   expect wasteful.prices()[1 - at] == thrifty.prices()[1 - at]
+}
+
+type Doublings = Int where 10 <= it <= 62
+
+test "how much was spent long ago makes no difference to the choices or the prices" (
+  history: History,
+  doublings: Doublings,
+) {
+  var small = List<(Choice, List<F64>)>(), large = List<(Choice, List<F64>)>()
+  _ = history.play((shop, decision) => small.push((decision.choice, copy shop.prices())), 512)
+  _ = history.play(
+    (shop, decision) => large.push((decision.choice, copy shop.prices())),
+    1 << doublings,
+  )
+  expect small == large
 }
