@@ -5,6 +5,8 @@
 
 must only panic explicitly
 
+import ./ledger { Units }
+
 // The most that the pressure moves in a round. More keeps closer to the pace, with noisier prices.
 const gain = 2.0
 
@@ -19,16 +21,20 @@ pub type Pacer {
   // The price of one unit, as a share of the best reward on offer.
   pub readonly price: F64 = 0.0,
   pressure: F64 = 0.0,
-  // What the total use comes to by the next round, if it keeps to the pace.
-  on_pace: F64 = 0.0,
+  // How the last round began, and the use that it was allowed. They're kept apart, since a small
+  // pace would be lost in rounding if it were added to a large total.
+  spent: Units = 0,
+  pending_use: F64 = 0.0,
+  pace: F64 = 0.0,
   recent_use: F64 = 0.0,
   recent_squared_use: F64 = 0.0,
 }
 
 // How a resource stands at the start of a round, in its own units.
 pub data Progress {
-  // What has been spent, plus what the pending choices are expected to use.
-  used: F64,
+  spent: Units,
+  // What the pending choices are expected to use.
+  pending_use: F64,
   // What's left to share among the remaining rounds.
   usable: F64,
   // The range of what one choice is thought to use, if it uses any. Both are positive.
@@ -44,7 +50,8 @@ pub fn Pacer.new() -> Pacer { Pacer {} }
 pub fn Pacer.start_round(edit self, progress: Progress, rounds_left: Int) {
   spec was = old @pressure
   spec highest = highest_pressure(progress)
-  spec excess = progress.used - old @on_pace
+  spec excess =
+    F64(progress.spent - old @spent) + (progress.pending_use - old @pending_use) - old @pace
   spec typical = (old self).coming_use(progress)
   spec is_ordinary =
     is_in_range(excess, typical, progress.usable) and was.abs() <= 1000.0 and highest >= 0.0
@@ -66,10 +73,13 @@ pub fn Pacer.start_round(edit self, progress: Progress, rounds_left: Int) {
 
   claim identical(@price, price_at(@pressure, progress.largest_use))
 
-  move = move_for(progress.used - @on_pace, @coming_use(progress), progress.usable)
+  used = F64(progress.spent - @spent) + (progress.pending_use - @pending_use)
+  move = move_for(used - @pace, @coming_use(progress), progress.usable)
   @pressure = max(min(@pressure + move, highest_pressure(progress)), lowest_pressure)
   @price = price_at(@pressure, progress.largest_use)
-  @on_pace = progress.used + progress.usable / F64(rounds_left)
+  @spent = progress.spent
+  @pending_use = progress.pending_use
+  @pace = progress.usable / F64(rounds_left)
 }
 
 // This is the usual step of multiplicative weights, one over the root of the number of uses left.

@@ -1,8 +1,9 @@
 // Starts the given round of 100, with a budget of 1000 and so a pace of 10.
-fn Pacer.advance(edit self, round: Int, used: F64) {
+fn Pacer.advance(edit self, round: Int, spent: Int) {
   progress = Progress {
-    used,
-    usable: 1000.0 - used,
+    spent,
+    pending_use: 0.0,
+    usable: F64(1000 - spent),
     least_use: 1.0,
     largest_use: 20.0,
     peak_use: 20.0,
@@ -13,16 +14,16 @@ fn Pacer.advance(edit self, round: Int, used: F64) {
 
 test "the price rises while use is too fast, and falls to nothing when it stops" {
   var pacer = Pacer()
-  pacer.advance(0, 0.0)
+  pacer.advance(0, 0)
   for round in 1..=10 {
     before = pacer.price
-    pacer.advance(round, 20.0 * F64(round))
+    pacer.advance(round, 20 * round)
     expect pacer.price > before
   }
 
   for round in 11..=30 {
     before = pacer.price
-    pacer.advance(round, 200.0)
+    pacer.advance(round, 200)
     expect pacer.price < before or before == 0.0
   }
 
@@ -32,7 +33,7 @@ test "the price rises while use is too fast, and falls to nothing when it stops"
 test "a resource that keeps within its pace has no price, even after one busy round" {
   var pacer = Pacer()
   for round in 0..100 {
-    pacer.advance(round, 8.0 * F64(round) + if round >= 50 { 30.0 } else { 0.0 })
+    pacer.advance(round, 8 * round + if round >= 50 { 30 } else { 0 })
     expect pacer.price == 0.0
   }
 }
@@ -40,8 +41,8 @@ test "a resource that keeps within its pace has no price, even after one busy ro
 test "a sudden huge use moves the pressure by no more than the gain" {
   var pacer = Pacer()
   pacer.note_use(1.0)
-  pacer.advance(0, 0.0)
-  pacer.advance(1, 999.0)
+  pacer.advance(0, 0)
+  pacer.advance(1, 999)
   expect 0.0 < pacer.pressure <= gain
 }
 
@@ -59,20 +60,20 @@ test "more pressure means a higher price, once it's above zero" (a: Pressure, b:
 
 test "the pace shares what's usable evenly among the rounds that are left" {
   var pacer = Pacer()
-  pacer.advance(96, 200.0)
-  expect pacer.on_pace == 400.0
+  pacer.advance(96, 200)
+  expect pacer.pace == 200.0
 }
 
 test "a long quiet spell doesn't excuse a long busy one" {
   var pacer = Pacer()
-  for round in 0..50 { pacer.advance(round, 0.0) }
-  for round in 50..60 { pacer.advance(round, 50.0 * F64(round - 49)) }
+  for round in 0..50 { pacer.advance(round, 0) }
+  for round in 50..60 { pacer.advance(round, 50 * (round - 49)) }
   expect pacer.price > 0.0
 }
 
 test "a long busy spell raises the price enough to stop the least use, and not far beyond" {
   var pacer = Pacer()
-  for round in 0..50 { pacer.advance(round, 20.0 * F64(round)) }
+  for round in 0..50 { pacer.advance(round, 20 * round) }
   expect 1.0 < pacer.price < 10.0
 }
 

@@ -274,7 +274,8 @@ fn Policy.progress(self, ledger: Ledger, resource: Size) -> Progress {
 
   stranded = min(@headroom(ledger, resource), F64(balance.remaining))
   Progress {
-    used: F64(balance.spent) + @pending_use(ledger, resource),
+    spent: balance.spent,
+    pending_use: @pending_use(ledger, resource),
     usable: F64(balance.remaining) - stranded,
     least_use,
     largest_use,
