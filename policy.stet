@@ -112,6 +112,9 @@ pub fn Policy.propose(edit self, ledger: Ledger, rounds_left: Int) -> Proposal {
       == (old self).pending_picks(option) + Int(result.pick is :option(picked) and picked == option)
   }
 
+  // Nothing overrules the scores, so it can't pass up an option that fits and scores above zero.
+  claim last best_that_fits returned best and result.pick == best
+
   claim @knows_same_as(old self)
   claim if result.binding is some(resource) { resource < ledger.balances.size }
   claim (result.pick == :pass(:nothing_fits))
