@@ -3,7 +3,11 @@
 ## Open questions about the spec
 - **What if a choice uses more than its stated worst case?** The report is refused and its reservation stays, since the excess may have been promised to another pending choice. The user can report the worst case, and write off the excess from what remains. The books never show more than the budget as spent.
 - **What range do rewards have?** The spec gives none, so any finite number is accepted, including a loss. The plan's optional `largest_reward` only guides exploration.
-- **Should it spend ahead of the pace when reports are late?** It doesn't, so what the last pending offers hold and don't use is left over: about a fifth of each budget in the demo, if reports are 1,000 rounds late. Spending earlier would use more, but leave less for the last rounds, and the spec asks that supplies last.
+- **Should it spend ahead of the pace when reports are late?** It doesn't, so what the last pending offers hold and don't use is left over: about a fifth of each budget in the demo, if reports are 1,000 rounds late. Spending earlier would raise the reward there from 81% of the best to 87%, but halve the paid offers in the last tenth of the rounds, and the spec asks that supplies last.
+- **Should canceling count against an option?** It doesn't, so an option whose offers are always canceled can take every round. Counting a cancel as a reward of zero would stop that, but would also mark an option down when the cause lay elsewhere.
+- **Should it cope with rewards of very different sizes?** All options are explored and priced on the scale of the largest gain. With a `largest_reward` 1,000 times too high, a plan of two options earned 82% of the best. Ten real prizes of 1,000 cut what two ordinary options earned to 64%. A scale for each option would avoid that, but the user would have to give one, or rare prizes would be missed.
+- **Should a ticket be tied to its bandit?** It's a plain number, so one from another bandit settles the wrong offer. Refusing it would need an id in the plan, since a bandit uses no randomness.
+- **Should a write-off raise the price of a resource that can't run out?** It does, like any use ahead of the pace. Writing off half of a plentiful budget cost 34 passes in 10,000 rounds. Exempting such a resource would save those, but it wouldn't be named as going too fast.
 
 ## Rules that must always hold
 1. I'm only offered an option whose worst case fits what remains after my pending choices, so I never go over a budget.

@@ -40,7 +40,7 @@ Amounts are whole units, listed in the order of the plan's resources. A reward i
 | `Bandit(plan)` | Starts a bandit, or fails with an `InvalidPlan`. |
 | `choose()` | Plays a round. It returns an offer or a pass, and the name of the resource that binds, if one does. An offer's worst case is reserved until its ticket is settled. After the last round, it fails with `NoRoundsLeft`. |
 | `report(ticket, reward, used)` | Settles a ticket, in any order and even after the last round. It spends what was used, and releases the rest. It fails with `RewardNotFinite`, or with a `Refusal` such as `:already_settled` or `:over_worst_case`. |
-| `cancel(ticket)` | Settles a ticket whose offer wasn't carried out. It spends nothing and learns nothing, and the round isn't given back. |
+| `cancel(ticket)` | Settles a ticket whose offer wasn't carried out. It spends nothing and learns nothing, so the same option is likely to be offered next, and the round isn't given back. If an option keeps failing, report a reward and a use of zero instead. |
 | `write_off(used)` | Spends remaining units outside any offer. If a choice overran its worst case, report the worst case and write off the excess. |
 | `balances()` | Each resource's budget, and its spent, reserved and remaining units. |
 | `prices()` | The reward that one unit of each resource has to earn, as of the last round. A price too large for a float is given as the largest float. |
@@ -48,20 +48,20 @@ Amounts are whole units, listed in the order of the plan's resources. A reward i
 
 A pass is `:nothing_fits` if no option's worst case fits, and `:not_worthwhile` if none that fits looks worth its cost. Either uses up the round, and later rounds may have offers again.
 
-A Bandit is a plain value that uses no clock, randomness or files, so the same calls always give the same answers. To restore one after a restart, replay its calls. A copy has its own books, and a ticket only means something to the bandit that issued it. `choose` takes time in proportion to options × resources: about 2 µs for 10 × 3, and 1 ms for 1000 × 20.
+A Bandit is a plain value that uses no clock, randomness or files, so the same calls always give the same answers. To restore one after a restart, replay its calls, on the same version of this package, since another may make other offers. A copy has its own books. A ticket is just a number, so give it only to the bandit that issued it: another would settle its own ticket of that number. `choose` takes time in proportion to options × resources: about 2 µs for 10 × 3, and 1 ms for 1000 × 20.
 
 **Late reports can leave part of a budget unspent.** The offers that are pending at the end hold their worst cases, and what they don't use comes back too late to offer again. With the demo's promotions over 10,000 rounds:
 
 | Reports are late by | Left of each budget | Reward, as a share of the best mix's |
 |-|-|-|
 | 20 rounds | under 1% | about 96% |
-| 200 rounds | about 4% | about 94% |
+| 200 rounds | about 4% | about 93% |
 | 1,000 rounds | about 20% | about 81% |
 | 3,000 rounds | 40 to 45% | about 62% |
 
 So report as soon as you know, and keep the worst cases close to the real use. Where they're exact, a delay strands nothing, and only slows the learning.
 
-It assumes that an option's odds don't change over time. It learns by trying, so a budget that covers only a few uses of each option goes mostly on exploring. An option whose worst case is a large part of a budget can stop fitting before the end, if a smaller option pays well enough to be left the last units.
+It assumes that an option's odds don't change over time. It learns by trying, so a budget that covers only a few uses of each option goes mostly on exploring. An option that only loses is still tried about eight times in 10,000 rounds, however much it loses. One that pays a thousand times what the others do blurs their prices, and the choice among them. An option whose worst case is a large part of a budget can stop fitting before the end, if a smaller option pays well enough to be left the last units.
 
 ## What's proved
 - An option is offered only if its worst case fits what remains after the pending choices. The pass is `:nothing_fits` exactly when no option does.
@@ -79,8 +79,8 @@ These proofs about the learner stop short of what you see:
 - No price is infinite. That none is negative or NaN is only tested.
 
 ## What's only tested
-Besides those, tests alone cover the size and unit of a price, which resource is named when something fits, and which reason a refusal gives. They also cover how well it learns, and how long supplies last.
+Besides those, tests alone cover the size and unit of a price, which resource is named when something fits, and which reason a refusal gives and its wording. They also cover how well it learns, and how long supplies last.
 
-tests/worlds.tests plays simulated plans, mostly of 10,000 rounds, and compares them with the best steady mix of options for someone who knows the odds. It requires 95% of that reward or more, and 88% where the budget covers only one round in four. Its tests of late reports require less: with the demo's promotions, from 92% for a delay of 20 rounds to 60% for one of 3,000.
+tests/worlds.tests plays simulated plans, mostly of 10,000 rounds, and compares them with the best steady mix of options for someone who knows the odds. It requires 95% of that reward or more, and 88% where the budget covers only one round in four. Its tests of late reports require less: with the demo's promotions, from 92% for a delay of 20 rounds to 60% for one of 3,000. It also draws smaller plans with heavy losses, early bad luck, one huge use or large worst cases.
 
 tests/model.tests compares the books with a plain history, and tests/pricing.tests checks the prices and the resource that binds, both after generated series of calls.
