@@ -61,7 +61,7 @@ A Bandit is a plain value that uses no clock, randomness or files, so the same c
 
 So report as soon as you know, and keep the worst cases close to the real use. Where they're exact, a delay strands nothing, and only slows the learning.
 
-It assumes that an option's odds don't change over time. It learns by trying, so a budget that covers only a few uses of each option goes mostly on exploring. An option that only loses is still tried about eight times in 10,000 rounds, however much it loses. One that pays a thousand times what the others do blurs their prices, and the choice among them. An option whose worst case is a large part of a budget can stop fitting before the end, if a smaller option pays well enough to be left the last units.
+It assumes that an option's odds don't change over time. It learns by trying, so a budget that covers only a few uses of each option goes mostly on exploring. An option that only loses is still tried about eight times in 10,000 rounds, however much it loses, and more often if its losses are small beside the others' gains. One that pays a thousand times what the others do blurs their prices, and the choice among them. An option whose worst case is a large part of a budget can stop fitting before the end, if a smaller option pays well enough to be left the last units.
 
 ## What's proved
 - An option is offered only if its worst case fits what remains after the pending choices. The pass is `:nothing_fits` exactly when no option does.

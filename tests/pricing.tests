@@ -124,7 +124,14 @@ test "having used more of a resource never makes it cheaper" (history: History, 
   _ = thrifty.choose()
   _ = wasteful.choose()
   expect wasteful.prices()[at] >= thrifty.prices()[at]
-  expect wasteful.prices()[1 - at] == thrifty.prices()[1 - at]
+
+  // The other resource's pace only depends on this one through an option that needs both, and that
+  // could run short of this one before the end.
+  is_linked = thrifty.plan.options.any(option => {
+    option.worst_case[1 - at] > 0 and option.worst_case[at] * history.spare_rounds > room
+  })
+
+  expect is_linked or wasteful.prices()[1 - at] == thrifty.prices()[1 - at]
 }
 
 type Doublings = Int where 10 <= it <= 62
