@@ -406,3 +406,35 @@ test "the last units go to an option that needs less headroom, if it pays nearly
   best = 1000.0 + F64(headroom / 2) * 0.8
   expect run.reward > 0.97 * best and run.offers_between(3600, 4000) > 80
 }
+
+// These figures are from the version before lists. One changed answer would shift every later draw.
+test "a program that gives no lists gets the answers and prices that it always did" {
+  (world, offers, prices) = each<(World, List<Int>, List<F64>)>(
+    (
+      World { budgets: [250_000, 600], arms: promotions, delay: 20 },
+      [4025, 4128, 52, 1795],
+      [0.004821603950684916, 0.8232976144629776],
+    ),
+    (
+      World { budgets: [5000], arms: rich_thrifty_and_poor, batch: 50 },
+      [41, 2192, 22],
+      [0.27399851958076793],
+    ),
+    (
+      World { budgets: [10_000], arms: gloomy_huge_and_losing },
+      [205, 3551, 1, 39],
+      [0.5378798101045917],
+    ),
+  )
+
+  run = world.play(1)
+  expect run.rounds_by_option.map(rounds => rounds.size) == offers
+  expect run.halfway_prices == prices
+}
+
+const gloomy_huge_and_losing: List<Arm> = [
+  Arm { chance: 0.8, uses: [Use { units: 2, worst_case: 1000 }] },
+  Arm { chance: 0.5, uses: [Use { units: 1 }] },
+  Arm { prize: 5.0, chance: 1.0, uses: [Use { units: 6000 }] },
+  Arm { prize: -2.0, chance: 0.5, uses: [Use { units: 1 }] },
+]
