@@ -1,8 +1,8 @@
 // A bandit with limited supplies. It learns which options pay best when each also uses up scarce
 // resources.
 //
-// Call `choose` once for each round, and `report` when an offer's outcome is known. Any number of
-// offers can be pending, and they can be reported in any order.
+// Call `choose` or `choose_among` once for each round, and `report` when an offer's outcome is
+// known. Any number of offers can be pending, and they can be reported in any order.
 
 pub module
 
@@ -36,6 +36,12 @@ pub data NoRoundsLeft {}
 
 NoRoundsLeft is Shown {
   fn text(self) -> Text { "all of the planned rounds have been played" }
+}
+
+pub data UnknownOption { position: Int }
+
+UnknownOption is Shown {
+  fn text(self) -> Text { "the plan has no option at position {@position}" }
 }
 
 pub data RewardNotFinite {}
@@ -96,27 +102,13 @@ pub fn Bandit.new(plan: Plan) -> Bandit fails InvalidPlan {
   Bandit { plan, rounds_left: plan.rounds, learner: Policy(books, plan.largest_reward), books }
 }
 
-// Plays one round. An offer's worst case stays reserved until its ticket is settled.
+// Plays one round, with every option available. An offer's worst case stays reserved until its
+// ticket is settled.
 pub fn Bandit.choose(edit self) -> Decision fails NoRoundsLeft {
   claim fails == (old @rounds_left == 0)
   claim if fails { identical(self, old self) } else { @rounds_left == old @rounds_left - 1 }
   claim identical(@plan, old @plan) and @learner.knows_same_as(old @learner)
-
-  claim if succeeds and result.choice is :offer(offer) {
-    offer.option < @plan.options.size
-      and offer.name == @plan.options[offer.option].name
-      and fits(@plan.options[offer.option].worst_case, old @books.balances)
-      and is_reserved(old @books.balances, @books.balances, @plan.options[offer.option].worst_case)
-  }
-
-  // The ticket is a new one.
-  claim if succeeds and result.choice is :offer(offer) {
-    @pending_option(offer.ticket) == offer.option
-      and (old self).pending_option(offer.ticket) is none
-      and not (old self).is_settled(offer.ticket)
-      and @keeps_other_tickets(old self, offer.ticket)
-  }
-
+  claim if succeeds and result.choice is :offer(offer) { @has_offered(old self, offer) }
   claim if succeeds and result.choice is :pass(_) { identical(@books, old @books) }
   claim if succeeds {
     (result.choice == :pass(:nothing_fits))
@@ -126,12 +118,65 @@ pub fn Bandit.choose(edit self) -> Decision fails NoRoundsLeft {
   // When nothing fits, it names the resource that keeps out the most options.
   claim if succeeds and result.choice == :pass(:nothing_fits) and not @plan.options.is_empty() {
     any at, resource in @plan.resources {
-      result.binding == resource.name and @books.keeps_out_most(at)
+      result.binding == resource.name
+        and @books.keeps_out_most(at, List.filled(@plan.options.size, true))
     }
   }
 
   if @rounds_left == 0 { fail NoRoundsLeft {} }
-  proposal = @learner.propose(@books, @rounds_left)
+  @play(List.filled(@plan.options.size, true))
+}
+
+// Plays one round, in which only the options at these positions in the plan are available. Order
+// and repeats make no difference.
+pub fn Bandit.choose_among(edit self, available: [Int]) -> Decision
+    fails NoRoundsLeft | UnknownOption {
+  spec unknown = available.first_where(position => not 0 <= position < (old @plan).options.size)
+
+  claim if old @rounds_left == 0 {
+    fails NoRoundsLeft {}
+  } else if unknown is some(first) {
+    fails UnknownOption { position } and position == first
+  } else {
+    succeeds
+  }
+
+  claim if fails { identical(self, old self) } else { @rounds_left == old @rounds_left - 1 }
+  claim identical(@plan, old @plan) and @learner.knows_same_as(old @learner)
+  claim if succeeds and result.choice is :offer(offer) {
+    available.has(offer.option) and @has_offered(old self, offer)
+  }
+
+  claim if succeeds and result.choice is :pass(_) { identical(@books, old @books) }
+  claim if succeeds {
+    (result.choice == :pass(:nothing_fits)) == every position in available {
+      not fits(@plan.options[position].worst_case, old @books.balances)
+    }
+  }
+
+  // When nothing fits, it names the resource that keeps out the most listed options.
+  claim if succeeds and available.is_empty() { result.binding is none }
+  claim if succeeds and result.choice == :pass(:nothing_fits) and not available.is_empty() {
+    any at, resource in @plan.resources {
+      result.binding == resource.name and @books.keeps_out_most(at, @flags_for(available))
+    }
+  }
+
+  if @rounds_left == 0 { fail NoRoundsLeft {} }
+  var listed = List.filled(@plan.options.size, false)
+  for position in available {
+    if not 0 <= position < listed.size { fail UnknownOption { position } }
+    listed[position] = true
+  }
+
+  @play(listed)
+}
+
+// `listed` says whether each option is available.
+fn Bandit.play(edit self, listed: [Bool]) -> Decision {
+  require @rounds_left > 0 and listed.size == @plan.options.size
+
+  proposal = @learner.propose(@books, listed, @rounds_left)
   @rounds_left -= 1
   choice: Choice = match proposal.pick {
     :option(option) => {
@@ -220,6 +265,23 @@ pub spec fn Bandit.pending_option(self, ticket: Ticket) -> Size? {
 }
 
 pub spec fn Bandit.is_settled(self, ticket: Ticket) -> Bool { @books.is_settled(ticket) }
+
+// For each of the plan's options, whether its position is in the list.
+spec fn Bandit.flags_for(self, available: [Int]) -> [Bool] {
+  range_list(0, @plan.options.size).map(option => available.has(option))
+}
+
+// Whether this offer's worst case fitted, and is now reserved under a new ticket.
+spec fn Bandit.has_offered(self, before: Bandit, offer: Offer) -> Bool {
+  offer.option < @plan.options.size
+    and offer.name == @plan.options[offer.option].name
+    and fits(@plan.options[offer.option].worst_case, before.books.balances)
+    and is_reserved(before.books.balances, @books.balances, @plan.options[offer.option].worst_case)
+    and @pending_option(offer.ticket) == offer.option
+    and before.pending_option(offer.ticket) is none
+    and not before.is_settled(offer.ticket)
+    and @keeps_other_tickets(before, offer.ticket)
+}
 
 spec fn Bandit.keeps_other_tickets(self, before: Bandit, ticket: Ticket) -> Bool {
   every other: Ticket {

@@ -273,3 +273,57 @@ test "what's left after a huge write-off is still offered at its pace" {
 
   expect offers == 500
 }
+
+test "only a listed option is offered, and its ticket outlasts the list" {
+  var bandit = one_resource(10, 100, [10, 10, 10])
+  :offer(first) = bandit.choose_among([2, 1, 2]).choice else panic("expected an offer")
+  expect first.option == 1
+  expect bandit.choose_among([2]).choice is :offer(second) and second.option == 2
+  expect bandit.balances()[0].reserved == 20
+
+  bandit.report(first.ticket, 1.0, [4])
+  expect bandit.balances() == [Balance { budget: 100, spent: 4, reserved: 10, remaining: 86 }]
+  expect bandit.report(first.ticket, 1.0, [4]) fails :already_settled
+}
+
+test "a position that isn't in the plan is refused, and an empty list uses up a round" {
+  var bandit = one_resource(10, 100, [10, 10, 10])
+  expect bandit.choose_among([0, 3, -1]) fails UnknownOption { position: 3 }
+  expect bandit.choose_among([-1]) fails UnknownOption { position: -1 }
+  expect bandit.rounds_left == 10 and bandit.balances()[0].reserved == 0
+
+  for left in reverse 0..10 {
+    expect bandit.choose_among([]) == Decision { choice: :pass(:nothing_fits), binding: none }
+    expect bandit.rounds_left == left
+  }
+
+  expect bandit.choose_among([3]) fails NoRoundsLeft {}
+}
+
+fn out_of_stock() -> Bandit {
+  cents_and_stock(100, 0, [[200, 0], [300, 0], [10, 1], [10, 0]])
+}
+
+test "when no listed option fits, it names the resource that keeps out the most of those" {
+  var bandit = out_of_stock()
+  expect bandit.choose_among([2]) == Decision { choice: :pass(:nothing_fits), binding: "stock" }
+  expect bandit.choose_among([2, 0]) == Decision { choice: :pass(:nothing_fits), binding: "cents" }
+
+  // A repeat doesn't break the tie.
+  expect bandit.choose_among([2, 2, 0]).binding == "cents"
+}
+
+test "the most promising option is sought only among those that are listed" {
+  var listing = out_of_stock(), plain = out_of_stock()
+  listed = listing.choose_among([2, 3])
+  expect listed.choice is :offer(offer) and offer.option == 3
+  expect listed.binding == "stock"
+  expect plain.choose() == Decision { choice: listed.choice, binding: "cents" }
+}
+
+test "a resource with a price binds though no listed option needs it, unless the list is empty" {
+  var bandit = cents_and_stock(1000, 3, [[0, 1], [1, 0]])
+  bandit.report(bandit.next_offer().ticket, 1.0, [0, 1])
+  expect bandit.choose_among([1]).binding == "stock"
+  expect bandit.choose_among([]).binding is none and bandit.prices()[1] > 0.0
+}

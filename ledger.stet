@@ -221,17 +221,21 @@ pub spec fn is_first_shortage(resource: Int, units: [Int], balances: [Balance]) 
     and every earlier in 0..resource { units[earlier] <= balances[earlier].remaining }
 }
 
-// How many options need more of this resource than remains.
-pub spec fn Ledger.kept_out_by(self, resource: Int) -> Int {
+// How many of the listed options need more of this resource than remains. `listed` has a flag for
+// each option.
+pub spec fn Ledger.kept_out_by(self, resource: Int, listed: [Bool]) -> Int {
   balance = @balances.get(resource) else return 0
-  @worst_cases.count(worst_case => (worst_case.get(resource) else 0) > balance.remaining)
+  range_list(0, listed.size).count(option => {
+    listed.get(option) == true and units_held(@worst_cases, option, resource) > balance.remaining
+  })
 }
 
-// Whether this resource keeps out the most options, and no earlier one keeps out as many.
-pub spec fn Ledger.keeps_out_most(self, resource: Int) -> Bool {
-  @kept_out_by(resource) > 0
-    and (every other in 0..@balances.size { @kept_out_by(other) <= @kept_out_by(resource) })
-    and every earlier in 0..resource { @kept_out_by(earlier) < @kept_out_by(resource) }
+// Whether this resource keeps out the most listed options, and no earlier one keeps out as many.
+pub spec fn Ledger.keeps_out_most(self, resource: Int, listed: [Bool]) -> Bool {
+  most = @kept_out_by(resource, listed)
+  most > 0
+    and (every other in 0..@balances.size { @kept_out_by(other, listed) <= most })
+    and every earlier in 0..resource { @kept_out_by(earlier, listed) < most }
 }
 
 // Whether exactly these units moved from remaining to reserved.

@@ -75,9 +75,9 @@ pub type Policy {
   claim @prices.size == @pacers.size and every price in @prices { price != F64.infinity() }
 
 pub type Pass =
-  // No option's worst case fits what remains. Settling a pending ticket may change that.
+  // No listed option's worst case fits what remains. Settling a pending ticket may change that.
   | nothing_fits
-  // Some option fits, but none is likely to pay more than it costs at the current prices.
+  // Some listed option fits, but none is likely to pay more than it costs at the current prices.
   | not_worthwhile
 
 pub type Pick = option(Size) | pass(Pass)
@@ -98,13 +98,13 @@ pub fn Policy.new(ledger: Ledger, largest_reward: F64) -> Policy {
   }
 }
 
-// Plays one round, which `rounds_left` includes. The caller has to reserve the option that's
-// picked.
-pub fn Policy.propose(edit self, ledger: Ledger, rounds_left: Int) -> Proposal {
-  require @is_for(ledger)
+// Plays one round, which `rounds_left` includes. `listed` says whether each option is available in
+// it. The caller has to reserve the option that's picked.
+pub fn Policy.propose(edit self, ledger: Ledger, listed: [Bool], rounds_left: Int) -> Proposal {
+  require @is_for(ledger) and listed.size == ledger.worst_cases.size
   claim @is_for(ledger)
   claim if result.pick is :option(option) {
-    option < ledger.worst_cases.size and fits(ledger.worst_cases[option], ledger.balances)
+    option < listed.size and listed[option] and fits(ledger.worst_cases[option], ledger.balances)
   }
 
   claim every option: Int {
@@ -112,17 +112,20 @@ pub fn Policy.propose(edit self, ledger: Ledger, rounds_left: Int) -> Proposal {
       == (old self).pending_picks(option) + Int(result.pick is :option(picked) and picked == option)
   }
 
-  // Nothing overrules the scores, so it can't pass up an option that fits and scores above zero.
+  // Nothing overrules the scores, so it can't pass up a listed option that fits and scores above
+  // zero.
   claim last best_that_fits returned best and result.pick == best
 
   claim @knows_same_as(old self)
   claim if result.binding is some(resource) { resource < ledger.balances.size }
   claim (result.pick == :pass(:nothing_fits))
-    == every worst_case in ledger.worst_cases { not fits(worst_case, ledger.balances) }
+    == every option in 0..listed.size { not is_open(option, listed, ledger) }
 
-  claim if result.pick == :pass(:nothing_fits) and not ledger.worst_cases.is_empty() {
-    result.binding is some(resource) and ledger.keeps_out_most(resource)
+  claim if result.pick == :pass(:nothing_fits) and listed.has(true) {
+    result.binding is some(resource) and ledger.keeps_out_most(resource, listed)
   }
+
+  claim if not listed.has(true) { result.binding is none }
 
   leftovers = List.filled_by(@pacers.size, at => {
     F64(ledger.balances[at].budget - ledger.balances[at].spent) - @pending_use(ledger, at)
@@ -148,7 +151,7 @@ pub fn Policy.propose(edit self, ledger: Ledger, rounds_left: Int) -> Proposal {
 
   scale = @reward_scale()
   rewards = @arms.map(arm => arm.hoped_reward(scale))
-  top_reward = if best_that_fits(rewards, ledger) is :option(option) {
+  top_reward = if best_that_fits(rewards, listed, ledger) is :option(option) {
     rewards[option]
   } else {
     0.0
@@ -162,7 +165,7 @@ pub fn Policy.propose(edit self, ledger: Ledger, rounds_left: Int) -> Proposal {
   scores =
     List.filled_by(rewards.size, option => rewards[option] - top_reward * @cost(ledger, option))
 
-  pick = best_that_fits(scores, ledger)
+  pick = best_that_fits(scores, listed, ledger)
   match pick {
     :option(option) => {
       @arms[option].pending += 1
@@ -173,7 +176,7 @@ pub fn Policy.propose(edit self, ledger: Ledger, rounds_left: Int) -> Proposal {
     // Nor can a loss wait on picks that another option's supplies make rare. The pass counts as far
     // as the loser's own supplies allow, so that a small budget isn't spent on retries.
     :pass(:not_worthwhile) => for option, edit arm in @arms {
-      if arm.is_a_loss() and ledger.shortage(option) is none {
+      if listed[option] and arm.is_a_loss() and ledger.shortage(option) is none {
         arm.missed_trials += arm.affordable_rounds / F64(rounds_left)
       }
     }
@@ -181,9 +184,9 @@ pub fn Policy.propose(edit self, ledger: Ledger, rounds_left: Int) -> Proposal {
   }
 
   binding = if pick is :pass(:nothing_fits) {
-    commonest_shortage(ledger)
+    commonest_shortage(ledger, listed)
   } else {
-    @dearest(ledger) else { @favorites_shortage(ledger) }
+    @dearest(ledger) else { @favorites_shortage(ledger, listed) }
   }
 
   Proposal { pick, binding }
@@ -386,37 +389,45 @@ fn Policy.dearest(self, ledger: Ledger) -> Size? {
   if worths[resource] > 0.0 { resource } else { none }
 }
 
-// The resource that keeps out the most promising option, if one does. That goes by what an option
-// has paid, since doubt about one that's kept out only grows, however worthless it has been.
-fn Policy.favorites_shortage(self, ledger: Ledger) -> Size? {
-  require @is_for(ledger)
+// The resource that keeps out the most promising listed option, if one does. That goes by what an
+// option has paid, since doubt about one that's kept out only grows, however worthless it has been.
+fn Policy.favorites_shortage(self, ledger: Ledger, listed: [Bool]) -> Size? {
+  require @is_for(ledger) and listed.size == @arms.size
 
-  rewards = @arms.map(arm => arm.reward.mean() else F64.infinity())
+  rewards = List.filled_by(@arms.size, option => {
+    if listed[option] { @arms[option].reward.mean() else F64.infinity() } else { 0.0 }
+  })
+
   favorite = try rewards.find_max_by(reward => reward)
   if rewards[favorite] > 0.0 { ledger.shortage(favorite) } else { none }
 }
 
-// The resource that keeps out the most options, if any does.
-fn commonest_shortage(ledger: Ledger) -> Size? {
+// The resource that keeps out the most listed options, if any does.
+fn commonest_shortage(ledger: Ledger, listed: [Bool]) -> Size? {
+  require listed.size == ledger.worst_cases.size
   claim if result is some(resource) {
-    ledger.keeps_out_most(resource)
+    ledger.keeps_out_most(resource, listed)
   } else {
-    every resource in 0..ledger.balances.size { ledger.kept_out_by(resource) == 0 }
+    every resource in 0..ledger.balances.size { ledger.kept_out_by(resource, listed) == 0 }
   }
 
   var commonest: Size? = none, most = 0
   for resource, balance in ledger.balances {
-    invariant every other in 0..resource { ledger.kept_out_by(other) <= most }
+    invariant every other in 0..resource { ledger.kept_out_by(other, listed) <= most }
     invariant if commonest is some(found) {
       found < resource
         and most > 0
-        and ledger.kept_out_by(found) == most
-        and every earlier in 0..found { ledger.kept_out_by(earlier) < most }
+        and ledger.kept_out_by(found, listed) == most
+        and every earlier in 0..found { ledger.kept_out_by(earlier, listed) < most }
     } else {
       most == 0
     }
 
-    kept_out = ledger.worst_cases.count(worst_case => worst_case[resource] > balance.remaining)
+    var kept_out = 0
+    for option, worst_case in ledger.worst_cases {
+      kept_out += Int(listed[option] and worst_case[resource] > balance.remaining)
+    }
+
     if kept_out > most {
       commonest = resource
       most = kept_out
@@ -426,10 +437,11 @@ fn commonest_shortage(ledger: Ledger) -> Size? {
   commonest
 }
 
-// A pass scores zero, and a tie goes to the earlier option.
-fn best_that_fits(scores: [F64], ledger: Ledger) -> Pick {
-  require scores.size == ledger.worst_cases.size
-  claim is_best_among(result, scores.size, scores, ledger)
+// Picks from the options that `allowed` flags. A pass scores zero, and a tie goes to the earlier
+// option.
+fn best_that_fits(scores: [F64], allowed: [Bool], ledger: Ledger) -> Pick {
+  require scores.size == ledger.worst_cases.size and allowed.size == scores.size
+  claim is_best_among(result, scores.size, scores, allowed, ledger)
 
   var pick: Pick = :pass(:nothing_fits), best = 0.0
   for option, score in scores {
@@ -437,7 +449,7 @@ fn best_that_fits(scores: [F64], ledger: Ledger) -> Pick {
 
     // Once something fits, an option that can't win needn't be checked.
     if not score > best and pick is not :pass(:nothing_fits) { continue }
-    if ledger.shortage(option) is not none { continue }
+    if not allowed[option] or ledger.shortage(option) is not none { continue }
     if score > best {
       pick = :option(option)
       best = score
@@ -479,20 +491,32 @@ spec fn Arm.knows_same_as(self, before: Arm) -> Bool {
     and identical(@uses, before.uses)
 }
 
+spec fn is_open(option: Int, allowed: [Bool], ledger: Ledger) -> Bool {
+  allowed.get(option) == true and ledger.has_room_for(option)
+}
+
 // Whether this is the right pick from the first `count` options. A score that isn't a number loses.
-spec fn is_best_among(pick: Pick, count: Int, scores: [F64], ledger: Ledger) -> Bool {
+spec fn is_best_among(
+  pick: Pick,
+  count: Int,
+  scores: [F64],
+  allowed: [Bool],
+  ledger: Ledger,
+) -> Bool {
   0 <= count <= scores.size and scores.size == ledger.worst_cases.size and match pick {
     :option(chosen) => chosen < count
-      and ledger.has_room_for(chosen)
+      and is_open(chosen, allowed, ledger)
       and scores[chosen] > 0.0
       and every other in 0..count {
-        if ledger.has_room_for(other) {
+        if is_open(other, allowed, ledger) {
           not scores[other] > scores[chosen]
             and (other >= chosen or scores[other] != scores[chosen])
         }
       }
-    :pass(:not_worthwhile) => (any option in 0..count { ledger.has_room_for(option) })
-      and every option in 0..count { not (ledger.has_room_for(option) and scores[option] > 0.0) }
-    :pass(:nothing_fits) => every option in 0..count { not ledger.has_room_for(option) }
+    :pass(:not_worthwhile) => (any option in 0..count { is_open(option, allowed, ledger) })
+      and every option in 0..count {
+        not (is_open(option, allowed, ledger) and scores[option] > 0.0)
+      }
+    :pass(:nothing_fits) => every option in 0..count { not is_open(option, allowed, ledger) }
   }
 }

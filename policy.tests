@@ -6,7 +6,7 @@ fn Policy.try_out(edit self, edit ledger: Ledger, option: Size, reward: F64, use
 
 // What the pace of the next round is taken from.
 fn Policy.next_usable(edit self, ledger: Ledger) -> F64 {
-  if @propose(ledger, 10).pick is :option(option) { @forget(option) }
+  if @propose(ledger, @arms.map(_ => true), 10).pick is :option(option) { @forget(option) }
   @progress(ledger, 0).usable
 }
 
@@ -26,7 +26,7 @@ test "the pace leaves out the least headroom that an option needs, as far as tha
 test "an option's headroom still counts while pending offers keep it out" {
   var ledger = Ledger([100], [[60]]), policy = Policy(ledger, 0.0)
   policy.try_out(edit ledger, 0, 1.0, 2)
-  expect policy.propose(ledger, 10).pick == :option(0)
+  expect policy.propose(ledger, [true], 10).pick == :option(0)
   _ = ledger.reserve(0)
 
   // 38 units remain, and the option needs 58 to spare.
@@ -35,6 +35,6 @@ test "an option's headroom still counts while pending offers keep it out" {
 
 test "rounds in which nothing fits don't add to the doubt about any option" {
   var ledger = Ledger([5], [[10]]), policy = Policy(ledger, 0.0)
-  expect policy.propose(ledger, 10).pick == :pass(:nothing_fits)
+  expect policy.propose(ledger, [true], 10).pick == :pass(:nothing_fits)
   expect policy.trials == 0.0
 }

@@ -2,7 +2,12 @@
 
 import ./bandit { Bandit, Ticket }
 
-pub type Call = choose | report(Ticket, F64, List<Int>) | cancel(Ticket) | write_off(List<Int>)
+pub type Call =
+  | choose
+  | choose_among(List<Int>)
+  | report(Ticket, F64, List<Int>)
+  | cancel(Ticket)
+  | write_off(List<Int>)
 
 // However the calls go, and whichever are refused, at most one of them settles this ticket.
 pub fn count_settlements(edit bandit: Bandit, ticket: Ticket, calls: [Call]) -> Int {
@@ -23,6 +28,7 @@ pub fn count_settlements(edit bandit: Bandit, ticket: Ticket, calls: [Call]) -> 
 fn make(edit bandit: Bandit, call: Call) -> Ticket? {
   match call {
     :choose => _ = bandit.choose()
+    :choose_among(available) => _ = bandit.choose_among(available)
     :write_off(used) => bandit.write_off(used)
     :report(ticket, reward, used) => {
       bandit.report(ticket, reward, used)

@@ -1,6 +1,6 @@
 // Checks what a user reads when a call is refused.
 
-import bandit { InvalidPlan, NoRoundsLeft, Refusal, RewardNotFinite }
+import bandit { InvalidPlan, NoRoundsLeft, Refusal, RewardNotFinite, UnknownOption }
 
 test "a refused call says why, and for which resource" {
   (refusal, message) = each<(Refusal, Text)>(
@@ -29,4 +29,5 @@ test "a refused plan names what's wrong" {
 }
 
 expect "{NoRoundsLeft {}}" == "all of the planned rounds have been played"
+expect "{UnknownOption { position: -1 }}" == "the plan has no option at position -1"
 expect "{RewardNotFinite {}}" == "the reward isn't a finite number"

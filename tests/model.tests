@@ -1,17 +1,22 @@
 // Compares the books with a plain history of the offers, which is added up again at each step.
 
-import bandit { Balance, Bandit, Option, Plan, Resource, Ticket }
+import bandit {
+  Balance, Bandit, Decision, NoRoundsLeft, Option, Plan, Resource, Ticket, UnknownOption,
+}
 
 // Small amounts make exact fits and empty budgets common.
 type Budget = Int where 0 <= it <= 30
 type WorstCase = Int where 0 <= it <= 6
 type Amount = Int where -1 <= it <= 4
 type TicketNumber = Int where -1 <= it <= 5
+type Position = Int where -1 <= it <= 4
 type Rounds = Int where 0 <= it <= 20
 
 type Step =
   | choose
   | choose_thrice
+  | choose_among(List<Position>)
+  | choose_by_bits(u8)
   | report(TicketNumber, F64, Amount, Amount)
   | cancel(TicketNumber)
   | write_off(Amount, Amount)
@@ -46,27 +51,45 @@ fn Model.settle(edit self, ticket: Ticket, used: [Int]) -> Bool {
   true
 }
 
-fn check_choice(edit real: Bandit, edit model: Model) {
+fn play(edit real: Bandit, list: List<Int>?) -> Decision {
+  if list is some(available) { real.choose_among(available) } else { real.choose() }
+}
+
+fn check_choice(edit real: Bandit, edit model: Model, list: List<Int>? = none) {
   if model.played == model.plan.rounds {
-    expect real.choose() fails _
+    expect play(edit real, list) fails NoRoundsLeft {}
+    return
+  }
+
+  positions = List.filled_by(model.plan.options.size, option => option)
+  available = list else positions
+  if available.first_where(position => not positions.has(position)) is some(first) {
+    expect play(edit real, list) fails UnknownOption { position } and position == first
     return
   }
 
   model.played += 1
-  decision = real.choose()
-  anything_fits = model.plan.options.any(option => model.has_room_for(option.worst_case))
+  decision = play(edit real, list)
+  listed = positions.filter(at => available.has(at)).map(at => model.plan.options[at])
+  anything_fits = listed.any(option => model.has_room_for(option.worst_case))
   expect (decision.choice == :pass(:nothing_fits)) == not anything_fits
-  if not anything_fits and not model.plan.options.is_empty() {
-    at = model.plan.resources.find_where(resource => resource.name == decision.binding)
-    expect at is some(short)
-      and model.plan.options.any(
-        option => option.worst_case[short] > model.balance(short).remaining
-      )
+  if not anything_fits {
+    kept_out =
+      [0, 1].map(at => listed.count(option => option.worst_case[at] > model.balance(at).remaining))
+    named: Text? = if listed.is_empty() {
+      none
+    } else if kept_out[1] > kept_out[0] {
+      "b"
+    } else {
+      "a"
+    }
+
+    expect decision.binding == named
   }
 
   if decision.choice is :offer(offer) {
     worst_case = model.plan.options[offer.option].worst_case
-    expect model.has_room_for(worst_case)
+    expect available.has(offer.option) and model.has_room_for(worst_case)
     expect model.offers.all(entry => entry.ticket != offer.ticket)
     model.offers.push(Entry { ticket: offer.ticket, worst_case })
   }
@@ -97,6 +120,12 @@ test "the books agree with the history of offers" (
     match step {
       :choose => check_choice(edit real, edit model)
       :choose_thrice => for _ in 0..3 { check_choice(edit real, edit model) }
+      :choose_among(list) => check_choice(edit real, edit model, list.map(at => Int(at)))
+      // Most long lists of positions are refused, and these never are.
+      :choose_by_bits(bits) => {
+        positions = List.filled_by(plan.options.size, option => option)
+        check_choice(edit real, edit model, positions.filter(at => (bits >> (at % 8)) % 2 == 1))
+      }
       :report(number, reward, a, b) => {
         ticket = Ticket { number }
         is_valid = reward.is_finite() and model.settle(ticket, [a, b])
