@@ -5,6 +5,7 @@ must only panic explicitly
 
 import ./ledger { Ledger, fits }
 import ./pacer { Pacer, Progress }
+import ./presence { Presence }
 import ./tally { Tally, doubt }
 
 // What's known about one option.
@@ -13,6 +14,7 @@ type Arm {
   // The same rewards, with each loss counted as zero.
   gains: Tally,
   uses: List<Tally>,
+  presence: Presence,
   pending: Size = 0,
   // The passes that could have been trials of it, while it looked like a loss.
   missed_trials: F64 = 0.0,
@@ -22,7 +24,8 @@ type Arm {
   // Whether it will fit if the pending picks use what they're expected to.
   should_fit: Bool = true,
   affordable_rounds: F64 = 0.0,
-  // Whether it can be counted on to use supplies, since it may yet fit and hasn't been a loss.
+  // Whether it can be counted on to use supplies, since it's expected, may yet fit and hasn't been
+  // a loss.
   is_in_play: Bool = true,
 }
 
@@ -89,7 +92,13 @@ pub fn Policy.new(ledger: Ledger, largest_reward: F64) -> Policy {
   claim result.is_for(ledger)
   claim every option: Int { result.pending_picks(option) == 0 }
 
-  untried = Arm { reward: Tally(), gains: Tally(), uses: ledger.balances.map(_ => Tally()) }
+  untried = Arm {
+    reward: Tally(),
+    gains: Tally(),
+    uses: ledger.balances.map(_ => Tally()),
+    presence: Presence(),
+  }
+
   Policy {
     arms: ledger.worst_cases.map(_ => untried),
     pacers: ledger.balances.map(_ => Pacer()),
@@ -131,12 +140,14 @@ pub fn Policy.propose(edit self, ledger: Ledger, listed: [Bool], rounds_left: In
     F64(ledger.balances[at].budget - ledger.balances[at].spent) - @pending_use(ledger, at)
   })
 
+  anything_fits = has_one_that_fits(listed, ledger)
   for option, edit arm in @arms {
+    arm.presence.note_round(listed[option], anything_fits)
     arm.optimism = doubt(arm.samples(), @trials + arm.missed_trials)
     arm.may_yet_fit = ledger.may_yet_fit(option)
     arm.should_fit = is_within(ledger.worst_cases[option], leftovers)
     arm.affordable_rounds = arm.rounds_covered(ledger, rounds_left)
-    arm.is_in_play = arm.may_yet_fit and not arm.is_a_loss()
+    arm.is_in_play = arm.presence.is_expected() and arm.may_yet_fit and not arm.is_a_loss()
   }
 
   for resource in 0..@pacers.size {
@@ -151,7 +162,11 @@ pub fn Policy.propose(edit self, ledger: Ledger, listed: [Bool], rounds_left: In
 
   scale = @reward_scale()
   rewards = @arms.map(arm => arm.hoped_reward(scale))
-  top_reward = if best_that_fits(rewards, listed, ledger) is :option(option) {
+
+  // If prices went by this round's list, a unit would be cheap whenever the good options are
+  // missing.
+  expected = @arms.map(arm => arm.presence.is_expected())
+  top_reward = if best_that_fits(rewards, expected, ledger) is :option(option) {
     rewards[option]
   } else {
     0.0
@@ -229,11 +244,13 @@ pub fn Policy.is_for(self, ledger: Ledger) -> Bool {
   @arms.size == ledger.worst_cases.size and @pacers.size == ledger.balances.size
 }
 
-// Rewards have no fixed range, so they're measured against the largest gain that's been seen or
-// foretold. Until there's one, the losses of the option that risks least are the only guide.
+// Rewards have no fixed range, so they're measured against the largest gain that's been foretold,
+// or seen from an expected option. Until there's one, the losses of the option that risks least are
+// the only guide.
 fn Policy.reward_scale(self) -> F64 {
   var gain = @largest_reward, least_peak = F64.infinity()
   for arm in @arms {
+    if not arm.presence.is_expected() { continue }
     gain = max(gain, arm.gains.peak)
     if arm.reward.peak > 0.0 { least_peak = min(least_peak, arm.reward.peak) }
   }
@@ -241,7 +258,8 @@ fn Policy.reward_scale(self) -> F64 {
   if gain > 0.0 { gain } else if least_peak.is_finite() { least_peak } else { 1.0 }
 }
 
-// Whether an option that needs the resource may yet fit. If not, none ever will.
+// Whether an option that needs the resource may yet fit. If not, none ever will. One that's left
+// out counts, however long it has been, since it may return.
 fn Policy.has_use_for(self, ledger: Ledger, resource: Size) -> Bool {
   require @is_for(ledger) and resource < @pacers.size
 
@@ -261,21 +279,21 @@ fn Policy.progress(self, ledger: Ledger, resource: Size) -> Progress {
     worst = F64(ledger.worst_cases[option][resource])
     if worst == 0.0 { continue }
     expected = arm.uses[resource].mean() else worst
-    if arm.samples() > 0.0 {
-      smallest_mean = min(smallest_mean, expected)
+    if arm.samples() > 0.0 { smallest_mean = min(smallest_mean, expected) }
 
-      // A use that can't happen again would make the others look too small to put a price on.
-      if arm.should_fit {
-        largest_use = max(largest_use, expected)
-        peak_use = max(peak_use, arm.uses[resource].peak)
-      }
+    // A use that won't happen again would make the others look too small to put a price on.
+    if not arm.presence.is_expected() { continue }
+    if arm.samples() > 0.0 and arm.should_fit {
+      largest_use = max(largest_use, expected)
+      peak_use = max(peak_use, arm.uses[resource].peak)
     }
 
     hoped = @optimistic_use(ledger, option, resource)
     if hoped > 0.0 { least_use = min(least_use, hoped) }
   }
 
-  // Even if none of them should fit, the price has to be on the scale of their uses.
+  // Even if none of them is expected and should fit, the price has to be on the scale of their
+  // uses.
   if smallest_mean.is_finite() { largest_use = max(largest_use, smallest_mean) }
 
   stranded = min(@headroom(ledger, resource), F64(balance.remaining))
@@ -435,6 +453,16 @@ fn commonest_shortage(ledger: Ledger, listed: [Bool]) -> Size? {
   }
 
   commonest
+}
+
+fn has_one_that_fits(listed: [Bool], ledger: Ledger) -> Bool {
+  require listed.size == ledger.worst_cases.size
+
+  for option, is_listed in listed {
+    if is_listed and ledger.shortage(option) is none { return true }
+  }
+
+  false
 }
 
 // Picks from the options that `allowed` flags. A pass scores zero, and a tie goes to the earlier

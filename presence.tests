@@ -1,0 +1,24 @@
+// Lists the option once, and counts the rounds that it can then miss and still be expected.
+fn Presence.next_wait(edit self) -> Int {
+  @note_round(true, true)
+  var missed = 0
+  loop {
+    @note_round(false, true)
+    if not @is_expected() { return missed }
+    missed += 1
+  }
+}
+
+test "an option is expected once it's listed, and through the next ten rounds" {
+  var presence = Presence()
+  presence.note_round(false, true)
+  expect not presence.is_expected()
+  expect presence.next_wait() == 10
+}
+
+test "rounds in which nothing fits don't count toward the wait" {
+  var presence = Presence()
+  presence.note_round(true, true)
+  for _ in 0..100 { presence.note_round(false, false) }
+  expect presence.is_expected()
+}
