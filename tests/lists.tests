@@ -170,3 +170,17 @@ test "a price outlasts a run of empty lists, in the same units" {
   worth = prize / F64(unit)
   expect 0.5 * worth < run.bandit.prices()[0] < worth
 }
+
+test "a resource isn't gone while the only option that needs it is left out" {
+  away = Arm { units: [1], listing: :between(0, 1000) }
+  world = World { budgets: [2000], arms: [away, Arm { prize: 0.5, units: [0] }] }
+  var run = world.start(), rng = random.new(0)
+  for _ in 0..1020 { world.play_round(edit run, edit rng) }
+  expect run.bandit.prices()[0] > 0.0
+}
+
+test "an option that only loses is rarely retried, even when it's listed alone" {
+  arms: List<Arm> = [Arm { units: [], listing: :every_nth(2) }, Arm { prize: -1.0, units: [] }]
+  run = World { budgets: [], arms }.play()
+  expect run.offers_of(0) > 4990 and 1 < run.offers_of(1) < 12
+}
