@@ -22,3 +22,16 @@ test "rounds in which nothing fits don't count toward the wait" {
   for _ in 0..100 { presence.note_round(false, false) }
   expect presence.is_expected()
 }
+
+test "the wait doubles each time that an option returns late, however late that is" {
+  var presence = Presence()
+  expect presence.next_wait() == 10
+  for _ in 0..5000 { presence.note_round(false, true) }
+  expect presence.next_wait() == 20 and presence.next_wait() == 40
+}
+
+test "returning in time doesn't lengthen the wait" {
+  var presence = Presence()
+  for round in 0..100 { presence.note_round(round % 11 == 0, true) }
+  expect presence.next_wait() == 10
+}

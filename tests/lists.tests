@@ -184,3 +184,18 @@ test "an option that only loses is rarely retried, even when it's listed alone" 
   run = World { budgets: [], arms }.play()
   expect run.offers_of(0) > 4990 and 1 < run.offers_of(1) < 12
 }
+
+test "units come to be kept for a good option that keeps returning after longer gaps" {
+  (listing, budget, least_earned) =
+    each((Listing.every_nth(30), 300, 0.9), (:every_nth(100), 80, 0.8), (:by_chance(0.1), 800, 0.9))
+
+  // It's listed often enough to use them all, and each would earn 1.
+  world = World { budgets: [budget], arms: good_and_poor(listing) }
+  expect world.mean_reward(3) > least_earned * F64(budget)
+}
+
+test "a rare option is offered when it comes, though a poor one sets the price between times" {
+  gap = each(30, 100)
+  run = World { budgets: [2000], arms: good_and_poor(:every_nth(gap)) }.play()
+  expect run.bandit.balances()[0].remaining == 0 and run.offers_of(0) >= 10_000 / gap - 3
+}
