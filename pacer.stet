@@ -115,6 +115,15 @@ pub fn Pacer.typical_use(self) -> F64? {
   if @recent_use > 0.0 { @recent_squared_use / @recent_use } else { none }
 }
 
+// Shrinks the recent uses in proportion, until the typical one is at most this.
+pub fn Pacer.limit_typical_use(edit self, most: F64) {
+  typical = @typical_use() else return
+  if typical <= most { return }
+  shrink = most / typical
+  @recent_use *= shrink
+  @recent_squared_use *= shrink * shrink
+}
+
 // The typical use from now on. Recent ones are no guide where they're too large to happen again.
 fn Pacer.coming_use(self, progress: Progress) -> F64 {
   min(@typical_use() else progress.largest_use, progress.peak_use)

@@ -84,3 +84,14 @@ test "choices that use none of a resource don't count toward its typical use" {
   pacer.note_use(0.0)
   expect pacer == before and pacer.typical_use() == 100.0
 }
+
+test "once huge uses are limited, they weigh no more than if they'd been small" {
+  var limited = Pacer(), small = Pacer()
+  limited.note_use(1024.0)
+  limited.limit_typical_use(2.0)
+  small.note_use(2.0)
+  expect limited == small
+
+  limited.limit_typical_use(3.0)
+  expect limited == small
+}

@@ -150,9 +150,13 @@ pub fn Policy.propose(edit self, ledger: Ledger, listed: [Bool], rounds_left: In
     arm.is_in_play = arm.presence.is_expected() and arm.may_yet_fit and not arm.is_a_loss()
   }
 
+  has_dropouts = @arms.any(arm => arm.reward.count > 0 and not arm.presence.is_expected())
   for resource in 0..@pacers.size {
     if @has_use_for(ledger, resource) {
       progress = @progress(ledger, resource)
+
+      // Untried options are judged by the recent uses, so a dropout's would put off their trials.
+      if has_dropouts { @pacers[resource].limit_typical_use(progress.peak_use) }
       @pacers[resource].start_round(progress, rounds_left)
     } else {
       // There's no pace left to fall behind, so a price would never come down by itself.

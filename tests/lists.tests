@@ -199,3 +199,15 @@ test "a rare option is offered when it comes, though a poor one sets the price b
   run = World { budgets: [2000], arms: good_and_poor(:every_nth(gap)) }.play()
   expect run.bandit.balances()[0].remaining == 0 and run.offers_of(0) >= 10_000 / gap - 3
 }
+
+test "the huge uses of an option that dropped out don't put off a newcomer's trial" {
+  huge = each(1000, 1_000_000_000_000)
+  arms: List<Arm> = [
+    Arm { units: [huge], listing: :between(0, 1) },
+    Arm { prize: 0.2, units: [1] },
+    Arm { units: [1], worst_case: [50], listing: :between(100, 10_000) },
+  ]
+
+  run = World { budgets: [2000 + huge], arms }.play()
+  expect run.offers_of(0) == 1 and run.picks[..120].has(2) and run.offers_of(2) > 1850
+}
