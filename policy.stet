@@ -24,6 +24,8 @@ type Arm {
   // Whether it will fit if the pending picks use what they're expected to.
   should_fit: Bool = true,
   affordable_rounds: F64 = 0.0,
+  // How many of the rounds that are left should list it, to judge by those so far.
+  listed_rounds: F64 = 0.0,
   // Whether it can be counted on to use supplies, since it's expected, may yet fit and hasn't been
   // a loss.
   is_in_play: Bool = true,
@@ -147,6 +149,7 @@ pub fn Policy.propose(edit self, ledger: Ledger, listed: [Bool], rounds_left: In
     arm.may_yet_fit = ledger.may_yet_fit(option)
     arm.should_fit = is_within(ledger.worst_cases[option], leftovers)
     arm.affordable_rounds = arm.rounds_covered(ledger, rounds_left)
+    arm.listed_rounds = arm.presence.frequency() * F64(rounds_left)
     arm.is_in_play = arm.presence.is_expected() and arm.may_yet_fit and not arm.is_a_loss()
   }
 
@@ -346,7 +349,7 @@ fn Policy.headroom(self, ledger: Ledger, resource: Size) -> F64 {
     if spare <= saved { continue }
     would_earn = (arm.reward.mean() else 0.0) / scale * (spent / use)
     worth = if would_earn >= earned { 1.0 } else { would_earn / earned }
-    saved = max(saved, min(spare, use * arm.affordable_rounds) * worth)
+    saved = max(saved, min(spare, use * min(arm.affordable_rounds, arm.listed_rounds)) * worth)
   }
 
   usual - saved

@@ -8,7 +8,9 @@ must only panic explicitly
 const first_patience = 10.0
 
 pub type Presence {
-  has_been_listed: Bool = false,
+  listings: F64 = 0.0,
+  // The rounds since it was first listed, including that one.
+  age: F64 = 0.0,
   // The rounds that it has missed since it was last listed.
   absence: F64 = 0.0,
   patience: F64 = first_patience,
@@ -16,17 +18,24 @@ pub type Presence {
 
 pub fn Presence.new() -> Presence { Presence {} }
 
-pub fn Presence.is_expected(self) -> Bool { @has_been_listed and @absence <= @patience }
+pub fn Presence.is_expected(self) -> Bool { @listings > 0.0 and @absence <= @patience }
+
+// The share of the rounds that have listed it, since the first that did.
+pub fn Presence.frequency(self) -> F64 {
+  if @listings > 0.0 { @listings / @age } else { 0.0 }
+}
 
 // A round in which no listed option fits doesn't count as missed, since there's no choice to spoil.
 pub fn Presence.note_round(edit self, is_listed: Bool, anything_fits: Bool) {
   if is_listed {
     // It was given up on too soon. Going by the gap itself would let one visit, long after the
     // last, be waited on for as long again.
-    if @has_been_listed and not @is_expected() { @patience *= 2.0 }
-    @has_been_listed = true
+    if @listings > 0.0 and not @is_expected() { @patience *= 2.0 }
+    @listings += 1.0
     @absence = 0.0
   } else if anything_fits {
     @absence += 1.0
   }
+
+  if @listings > 0.0 { @age += 1.0 }
 }

@@ -35,3 +35,12 @@ test "returning in time doesn't lengthen the wait" {
   for round in 0..100 { presence.note_round(round % 11 == 0, true) }
   expect presence.next_wait() == 10
 }
+
+test "the frequency counts every round since an option was first listed" {
+  var presence = Presence()
+  for _ in 0..50 { presence.note_round(false, true) }
+  expect presence.frequency() == 0.0
+
+  for round in 0..100 { presence.note_round(round % 4 == 0, round % 2 == 0) }
+  expect presence.frequency() == 0.25
+}

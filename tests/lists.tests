@@ -211,3 +211,14 @@ test "the huge uses of an option that dropped out don't put off a newcomer's tri
   run = World { budgets: [2000 + huge], arms }.play()
   expect run.offers_of(0) == 1 and run.picks[..120].has(2) and run.offers_of(2) > 1850
 }
+
+test "an option that's rarely listed isn't counted on to use up the others' headroom" {
+  arms: List<Arm> = [
+    Arm { prize: 0.9, units: [2], worst_case: [3000] },
+    Arm { units: [2], listing: :every_nth(100) },
+  ]
+
+  // The first stops fitting once 3,000 units are spent, and the second can only use 200 in all.
+  run = World { budgets: [6000], arms }.play()
+  expect run.offers_of(0) > 1400 and run.offers_of(0, since: 8000) > 150
+}
