@@ -164,11 +164,14 @@ pub fn Bandit.choose_among(edit self, available: [Int]) -> Decision
 
   if @rounds_left == 0 { fail NoRoundsLeft {} }
   var listed = List.filled(@plan.options.size, false)
-  for position in available {
+  for at, position in available {
+    invariant every option, is_listed in listed { is_listed == available[..at].has(option) }
+
     if not 0 <= position < listed.size { fail UnknownOption { position } }
     listed[position] = true
   }
 
+  prove listed == @flags_for(available)
   @play(listed)
 }
 

@@ -24,6 +24,20 @@ pub fn count_settlements(edit bandit: Bandit, ticket: Ticket, calls: [Call]) -> 
   settlements
 }
 
+// A list of every option, in any order and with any repeats, gives the same answer as no list. It
+// also leaves the same bandit, so every later answer and price is the same too.
+pub fn full_list_is_no_list(bandit: Bandit, available: [Int]) -> ProofOnly<Bool> {
+  proved require bandit.rounds_left > 0
+  proved require every position in available { 0 <= position < bandit.plan.options.size }
+  proved require every option in 0..bandit.plan.options.size { available.has(option) }
+  claim succeeds and result
+
+  var listing = copy bandit, plain = copy bandit
+  with_list = listing.choose_among(available)
+  without = plain.choose()
+  proof_only(with_list == without and identical(listing, plain))
+}
+
 // Returns the ticket that the call settled, if it settled one.
 fn make(edit bandit: Bandit, call: Call) -> Ticket? {
   match call {
