@@ -153,10 +153,11 @@ pub fn Policy.propose(edit self, ledger: Ledger, listed: [Bool], rounds_left: In
     arm.is_in_play = arm.presence.is_expected() and arm.may_yet_fit and not arm.is_a_loss()
   }
 
+  scale = @reward_scale()
   has_dropouts = @arms.any(arm => arm.reward.count > 0 and not arm.presence.is_expected())
   for resource in 0..@pacers.size {
     if @has_use_for(ledger, resource) {
-      progress = @progress(ledger, resource)
+      progress = @progress(ledger, resource, scale)
 
       // Untried options are judged by the recent uses, so a dropout's would put off their trials.
       if has_dropouts { @pacers[resource].limit_typical_use(progress.peak_use) }
@@ -167,7 +168,6 @@ pub fn Policy.propose(edit self, ledger: Ledger, listed: [Bool], rounds_left: In
     }
   }
 
-  scale = @reward_scale()
   rewards = @arms.map(arm => arm.hoped_reward(scale))
 
   // If prices went by this round's list, a unit would be cheap whenever the good options are
@@ -277,7 +277,7 @@ fn Policy.has_use_for(self, ledger: Ledger, resource: Size) -> Bool {
   false
 }
 
-fn Policy.progress(self, ledger: Ledger, resource: Size) -> Progress {
+fn Policy.progress(self, ledger: Ledger, resource: Size, scale: F64) -> Progress {
   require @is_for(ledger) and resource < @pacers.size
 
   balance = ledger.balances[resource]
@@ -303,7 +303,7 @@ fn Policy.progress(self, ledger: Ledger, resource: Size) -> Progress {
   // uses.
   if smallest_mean.is_finite() { largest_use = max(largest_use, smallest_mean) }
 
-  stranded = min(@headroom(ledger, resource), F64(balance.remaining))
+  stranded = min(@headroom(ledger, resource, scale), F64(balance.remaining))
   Progress {
     spent: balance.spent,
     pending_use: @pending_use(ledger, resource),
@@ -316,10 +316,9 @@ fn Policy.progress(self, ledger: Ledger, resource: Size) -> Progress {
 
 // The last units can't be spent, since an option needs room for more than it's expected to use.
 // This is how many of them the pace shouldn't count on.
-fn Policy.headroom(self, ledger: Ledger, resource: Size) -> F64 {
+fn Policy.headroom(self, ledger: Ledger, resource: Size, scale: F64) -> F64 {
   require @is_for(ledger) and resource < @pacers.size
 
-  scale = @reward_scale()
   var least = F64.infinity(), spent = 0.0, weighted = 0.0, earned = 0.0
   for option, arm in @arms {
     worst = F64(ledger.worst_cases[option][resource])

@@ -7,7 +7,7 @@ fn Policy.try_out(edit self, edit ledger: Ledger, option: Size, reward: F64, use
 // What the pace of the next round is taken from.
 fn Policy.next_usable(edit self, ledger: Ledger) -> F64 {
   if @propose(ledger, @arms.map(_ => true), 10).pick is :option(option) { @forget(option) }
-  @progress(ledger, 0).usable
+  @progress(ledger, 0, @reward_scale()).usable
 }
 
 test "the pace leaves out the least headroom that an option needs, as far as that one pays" {
