@@ -125,7 +125,7 @@ pub fn Policy.propose(edit self, ledger: Ledger, listed: [Bool], rounds_left: In
 
   // Nothing overrules the scores, so it can't pass up a listed option that fits and scores above
   // zero.
-  claim last best_that_fits returned best and result.pick == best
+  claim last best_that_fits(allowed: listed) returned best and result.pick == best
 
   claim @knows_same_as(old self)
   claim if result.binding is some(resource) { resource < ledger.balances.size }
