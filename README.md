@@ -33,22 +33,30 @@ fn main() {
 }
 ```
 
-Amounts are whole units, listed in the order of the plan's resources. A reward is any finite number. `largest_reward` is optional and isn't a limit, but give it if the big rewards are rare, or the bandit may give up on an option before it has seen one. Keep it within about ten times the real rewards, since a far larger one keeps the bandit exploring. demo/main.stet is a fuller program, with random outcomes and late reports.
+If only some options are available in a round, list their positions in the plan, counted from 0. Here a visitor who can't be sent a mug is only eligible for the coupon:
+
+```stet
+available: List<Int> = if visitor.has_address { [0, 1] } else { [0] }
+decision = shop.choose_among(available)
+```
+
+Amounts are whole units, listed in the order of the plan's resources. A reward is any finite number. `largest_reward` is optional and isn't a limit, but give it if the big rewards are rare, or the bandit may give up on an option before it has seen one. Keep it within about ten times the real rewards, since a far larger one keeps the bandit exploring. All options share one scale of reward, so cap freak rewards before you report them: one order at 100 times the usual size cut a shop from 96% of the best reward to 81%. demo/main.stet is a fuller program, with random outcomes and late reports.
 
 | Call | What it does |
 |-|-|
 | `Bandit(plan)` | Starts a bandit, or fails with an `InvalidPlan`. |
-| `choose()` | Plays a round. It returns an offer or a pass, and the name of the resource that binds, if one does. An offer's worst case is reserved until its ticket is settled. After the last round, it fails with `NoRoundsLeft`. |
+| `choose()` | Plays a round, with every option available. It returns an offer or a pass, and the name of the resource that binds, if one does. An offer's worst case is reserved until its ticket is settled. After the last round, it fails with `NoRoundsLeft`. |
+| `choose_among(available)` | Plays a round like `choose`, but only with the options at these positions. The list holds for this round alone, and its order and repeats make no difference. If there are rounds left, it fails with `UnknownOption` for the first position that isn't in the plan. |
 | `report(ticket, reward, used)` | Settles a ticket, in any order and even after the last round. It spends what was used, and releases the rest. It fails with `RewardNotFinite`, or with a `Refusal` such as `:already_settled` or `:over_worst_case`. |
-| `cancel(ticket)` | Settles a ticket whose offer wasn't carried out. It spends nothing and learns nothing, so the same option is likely to be offered next, and the round isn't given back. If an option keeps failing, report a reward and a use of zero instead. |
+| `cancel(ticket)` | Settles a ticket whose offer wasn't carried out. It spends nothing and learns nothing, so the same option is likely to be offered next, and the round isn't given back. |
 | `write_off(used)` | Spends remaining units outside any offer. If a choice overran its worst case, report the worst case and write off the excess. |
 | `balances()` | Each resource's budget, and its spent, reserved and remaining units. |
 | `prices()` | The reward that one unit of each resource has to earn, as of the last round. A price too large for a float is given as the largest float. |
 | `estimates()` | Each option's mean reward and use, or none if it has no reports. |
 
-A pass is `:nothing_fits` if no option's worst case fits, and `:not_worthwhile` if none that fits looks worth its cost. Either uses up the round, and later rounds may have offers again.
+A pass is `:nothing_fits` if no listed option's worst case fits or the list is empty, and `:not_worthwhile` if none that's listed and fits looks worth its cost. Either uses up the round, and later rounds may have offers again.
 
-A Bandit is a plain value that uses no clock, randomness or files, so the same calls always give the same answers. To restore one after a restart, replay its calls, on the same version of this package, since another may make other offers. A copy has its own books. A ticket is just a number, so give it only to the bandit that issued it: another would settle its own ticket of that number. `choose` takes time in proportion to options × resources: about 2 µs for 10 × 3, and 1 ms for 1000 × 20.
+A Bandit is a plain value that uses no clock, randomness or files, so the same calls always give the same answers. To restore one after a restart, replay its calls, on the same version of this package, since another may make other offers. A copy has its own books. A ticket is just a number, so give it only to the bandit that issued it: another would settle its own ticket of that number. A round takes time in proportion to options × resources, however few are listed: about 2 µs for 10 × 3, and 1 ms for 1000 × 20.
 
 **Late reports can leave part of a budget unspent.** The offers that are pending at the end hold their worst cases, and what they don't use comes back too late to offer again. With the demo's promotions over 10,000 rounds:
 
@@ -61,26 +69,40 @@ A Bandit is a plain value that uses no clock, randomness or files, so the same c
 
 So report as soon as you know, and keep the worst cases close to the real use. Where they're exact, a delay strands nothing, and only slows the learning.
 
+**Units aren't saved through a long absence.** Being left out isn't held against an option, and units are kept for a good one that's listed every few rounds. But nobody knows what will be listed later, so after a while the options that are there get the units, at the usual pace. With 2,000 units for 10,000 rounds, one option that pays 1 for a unit, and another that pays 0.2 and is always listed:
+
+| The better option is listed | Reward, as a share of the possible 2,000 |
+|-|-|
+| in every second or fourth round | 99% |
+| for 20 rounds on, and 20 off | 96% |
+| for 100 rounds on, and 100 off | 73% |
+| only in the last 5,000 rounds | 60% |
+
 It assumes that an option's odds don't change over time. It learns by trying, so a budget that covers only a few uses of each option goes mostly on exploring. An option that only loses is still tried about eight times in 10,000 rounds, however much it loses, and more often if its losses are small beside the others' gains. One that pays a thousand times what the others do blurs their prices, and the choice among them. An option whose worst case is a large part of a budget can stop fitting before the end, if a smaller option pays well enough to be left the last units.
 
 ## What's proved
-- An option is offered only if its worst case fits what remains after the pending choices. The pass is `:nothing_fits` exactly when no option does.
+- An option is offered only if its worst case fits what remains after the pending choices. The pass is `:nothing_fits` exactly when no listed option does. With no list, every option counts as listed.
+- An option is offered only if it was listed for that round.
+- Listing every option, in any order and with any repeats, gives exactly the same answer as giving no list, and leaves the bandit the same for later calls (proved.stet).
+- While there are rounds left, a list is refused exactly when it has a position that isn't in the plan, and the refusal gives the first.
 - For every resource, spent, reserved and remaining units add up exactly to the budget, and none of them is negative. The reserved units are exactly the worst cases of the pending offers.
 - A report is accepted exactly when its ticket is pending, its reward is finite, and each amount is between zero and the worst case. It spends just those amounts, and leaves the other tickets alone.
 - A ticket is settled at most once, whatever calls are made (proved.stet).
 - A call that's refused changes nothing, and no call brings back spent units or played rounds.
-- `choose` answers once for each planned round, and then fails.
-- When there are options and none fits, the resource that's named is the one that keeps out the most, and the earliest of those that tie.
+- `choose` and `choose_among` together answer once for each planned round, and then fail with `NoRoundsLeft`.
+- When options are listed and none fits, the resource that's named is the one that keeps out the most of them, and the earliest of those that tie. An empty list names none.
 
 These proofs about the learner stop short of what you see:
 - For each option, the learner waits for exactly as many outcomes as there are pending tickets. An accepted report adds one to its own option's count of reports, and no other call changes what's recorded of any option. The means that `estimates()` gives are only tested.
-- Of the options that fit, it picks the one with the highest score above zero, and the earliest of those that tie. The scores are only tested.
+- Of the listed options that fit, it picks the one with the highest score above zero, and the earliest of those that tie. The scores are only tested.
 - Each price comes from a *pressure*. That rises in a round when the resource's use is ahead of its pace, and falls when it's behind, unless it's at a limit or the gap is under a billionth of what's left or of a typical use. This is proved for one round's step (pacer.stet), given figures in the range of real amounts. The step is skipped, and the price is 0, once no option can use the resource again. Working out the use, the pace and the upper limit, when to skip the step, and that more pressure means a higher price, are only tested.
 - No price is infinite. That none is negative or NaN is only tested.
 
 ## What's only tested
-Besides those, tests alone cover the size and unit of a price, which resource is named when something fits, and which reason a refusal gives and its wording. They also cover how well it learns, and how long supplies last.
+Besides those, tests alone cover the size and unit of a price, which resource is named when something fits, which reason any other refusal gives, and the wording of them all. They also cover how well it learns, how long supplies last, and how it prices and paces around options that are left out.
 
 tests/worlds.tests plays simulated plans, mostly of 10,000 rounds, and compares them with the best steady mix of options for someone who knows the odds. It requires 95% of that reward or more, and 88% where the budget covers only one round in four. Its tests of late reports require less: with the demo's promotions, from 92% for a delay of 20 rounds to 60% for one of 3,000. It also draws smaller plans with heavy losses, early bad luck, one huge use or large worst cases.
+
+tests/lists.tests plays plans whose options come and go. With each of the demo's promotions open to half of the visitors, it requires 90% of the best reward. tests/comparing.tests checks, after generated series of calls, that the order of a list and its repeats make no difference, and that an option that's never listed changes no choice.
 
 tests/model.tests compares the books with a plain history, and tests/pricing.tests checks the prices and the resource that binds, both after generated series of calls.

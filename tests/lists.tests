@@ -9,6 +9,7 @@ type Listing =
   | every_nth(Int)
   | between(first_round: Int, end_round: Int)
   | by_chance(F64)
+  | on_and_off(Int)
 
 // With the given chance it sells, which pays `prize` and uses `units`. Otherwise it does neither.
 data Arm {
@@ -44,6 +45,7 @@ fn Listing.includes(self, round: Int, edit rng: random.Rng) -> Bool {
     :every_nth(nth) => round % nth == 0
     :between(first_round, end_round) => first_round <= round < end_round
     :by_chance(chance) => rng.chance(chance)
+    :on_and_off(rounds) => round / rounds % 2 == 0
   }
 }
 
@@ -221,4 +223,13 @@ test "an option that's rarely listed isn't counted on to use up the others' head
   // The first stops fitting once 3,000 units are spent, and the second can only use 200 in all.
   run = World { budgets: [6000], arms }.play()
   expect run.offers_of(0) > 1400 and run.offers_of(0, since: 8000) > 150
+}
+
+// README.md gives these figures.
+test "through a long absence, it keeps to the pace with the options that are there" {
+  (listing, least_earned) =
+    each((Listing.on_and_off(20), 0.96), (:on_and_off(100), 0.73), (:between(5000, 10_000), 0.59))
+
+  run = World { budgets: [2000], arms: good_and_poor(listing) }.play()
+  expect run.reward > least_earned * 2000.0 and run.offers_between(9000, 10_000) > 150
 }
