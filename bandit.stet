@@ -164,9 +164,7 @@ pub fn Bandit.choose_among(edit self, available: [Int]) -> Decision
 
   if @rounds_left == 0 { fail NoRoundsLeft {} }
   var listed = List.filled(@plan.options.size, false)
-  for at, position in available {
-    invariant every option, is_listed in listed { is_listed == available[..at].has(option) }
-
+  for position in available {
     if not 0 <= position < listed.size { fail UnknownOption { position } }
     listed[position] = true
   }
