@@ -144,12 +144,13 @@ pub fn Policy.propose(edit self, ledger: Ledger, listed: [Bool], rounds_left: In
 
   anything_fits = has_one_that_fits(listed, ledger)
   for option, edit arm in @arms {
+    // This goes by the earlier rounds, so that being left out of this one can't move its prices.
+    arm.listed_rounds = arm.presence.frequency() * F64(rounds_left)
     arm.presence.note_round(listed[option], anything_fits)
     arm.optimism = doubt(arm.samples(), @trials + arm.missed_trials)
     arm.may_yet_fit = ledger.may_yet_fit(option)
     arm.should_fit = is_within(ledger.worst_cases[option], leftovers)
     arm.affordable_rounds = arm.rounds_covered(ledger, rounds_left)
-    arm.listed_rounds = arm.presence.frequency() * F64(rounds_left)
     arm.is_in_play = arm.presence.is_expected() and arm.may_yet_fit and not arm.is_a_loss()
   }
 

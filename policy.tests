@@ -1,5 +1,6 @@
 // Gives the option one pick that's reported, as a round would if it chose that option.
 fn Policy.try_out(edit self, edit ledger: Ledger, option: Size, reward: F64, used: Int) {
+  @arms[option].presence.note_round(true, true)
   @arms[option].pending += 1
   @learn(ledger.settle(ledger.reserve(option), [used]), reward, [used])
 }

@@ -79,7 +79,7 @@ test "an option that's never listed changes no choice, whatever its size" (
   expect choices(history.play(as_listed, [unseen])) == choices(history.play(as_listed))
 }
 
-test "leaving out options that were just listed changes no price or estimate" (history: History) {
+fn check_leaving_out(history: History) {
   _ = history.play((edit shop, available) => {
     decision = shop.choose()
     var with_all = copy shop, with_some = copy shop
@@ -87,5 +87,28 @@ test "leaving out options that were just listed changes no price or estimate" (h
     _ = with_some.choose_among(available)
     expect with_some.prices() == with_all.prices() and with_some.estimates() == shop.estimates()
     decision
+  })
+}
+
+test "leaving out options that were just listed changes no price or estimate" (history: History) {
+  check_leaving_out(history)
+}
+
+test "leaving out an option that could use the last units changes no price in that round" {
+  sales: List<(Repeats, Reward, Bool)> = [
+    (22, 0, false),
+    (22, 0, false),
+    (1, 1, false),
+    (10, 0, false),
+    (5, 0, true),
+  ]
+  spells = sales.map(((rounds, reward, uses_a)) => {
+    Spell { rounds, is_listed: [false; 6], outcome: :report(reward, uses_a, false) }
+  })
+
+  check_leaving_out(History {
+    budgets: (13, 0),
+    worst_cases: [(1, 0), (0, 0), (0, 0), (5, 0)],
+    spells,
   })
 }
