@@ -1,7 +1,7 @@
 # Notes
 
 ## Open questions about the spec
-- **When has an option dropped out?** The ticket gives no number between "every few rounds" and "for good". An option is waited for through 10 rounds, and twice as long each time that it comes back later than that. A longer first wait would keep more units for a rare option, but one that's gone would blur the choice among the others for as long.
+- **What if a budget is cut below what's already spent and reserved?** The ticket doesn't say, and accepting it would break rule 1 or 2. So it's refused, and the refusal gives the least figure that would be accepted. To go lower, cancel or report pending tickets first.
 
 ## Rules that must always hold
 1. I'm only offered an option whose worst case fits what remains after my pending choices, so I never go over a budget.
@@ -14,24 +14,30 @@
 8. I'm never offered an option that I didn't list for that round.
 9. I'm told that nothing fits exactly when none of the options that I listed fits.
 10. Listing every option gives exactly the same answers as giving no list.
+11. Changing a budget keeps all that was learned about the options.
+12. Changing one resource's budget leaves every other resource's units as they were.
+13. Setting a budget to the figure that it already has changes no later answer or price.
 
 ## Other rules
-- The resource that binds is the one whose whole budget is worth most at the current prices. If none has a price, it's the one that keeps out the most promising option, if any does. That's the first listed option with no reports, or else the one with the best mean reward above zero. If nothing fits, it's the one that keeps out the most listed options. A tie goes to the earlier resource.
+- The resource that binds is the one whose whole budget, as it now stands, is worth most at the current prices. If none has a price, it's the one that keeps out the most promising option, if any does. That's the first listed option with no reports, or else the one with the best mean reward above zero. If nothing fits, it's the one that keeps out the most listed options. A tie goes to the earlier resource.
 - A list holds for its round alone, and its order and repeats make no difference. An empty one gives "nothing fits", names no resource and uses up the round.
 - A list with a position that isn't in the plan is refused with the first such position, unless no rounds are left, which is the failure then.
 - Being left out isn't held against an option. Its estimates and its pending offers stay, and one that first appears late gets a fair trial.
-- An option is *expected* while it's listed or waited for. Only rounds in which a listed option fits count toward the wait. Prices and the pace go by the expected options, so a unit is kept for a good one that's listed every few rounds.
+- An option is *expected* while it's listed or waited for. It's waited for through 10 rounds, and twice as long each time that it comes back later than that. Only rounds in which a listed option fits count toward the wait. Prices and the pace go by the expected options, so a unit is kept for a good one that's listed every few rounds.
 - An option that's never listed, or is no longer expected, doesn't spoil the choice among the others or hold supplies back from them. Through a long absence, the options that are there keep to the pace.
 - The pace is what remains, shared evenly among all the rounds that are left, whatever they list. Units that a worst case needs as headroom are left out, so a budget can end with about one worst case unspent for each pending offer. The headroom is that of the options that the resource has gone to, of those that are expected, may yet fit and whose mean reward isn't a loss. It's less if one that needs less could use the last units, by as many as it could get through, being listed as often as it has been, and as far as it pays as well for them.
 - Pacing is by price, so use can run a little ahead of the pace or behind it. Only the budgets are hard limits.
 - A price is a share of the best reward that an expected option offers, spread over the largest usual use that there's still room for, so it can also move when those estimates do. In a round with no reward to hope for, it still follows the pace, and is measured against the last reward that there was.
-- A resource has no price once every option that needs it can never fit again. One that's only left out may return, so it still counts.
+- A resource has no price while every option that needs it can't fit again without a larger budget. One that's only left out may return, so it still counts.
 - A pass is worth zero, so an option that keeps losing is dropped, and only tried again now and then, ever more rarely. Those trials don't wait on other options' supplies, and each can lose again.
 - Options are explored in the hope of the largest gain that's been foretold, or seen from an expected option. They all share that one scale. One option's losses don't make it explore the others more.
 - A tie between options goes to the one that's earlier in the plan.
 - Use above a worst case is refused, and its reservation stays, since the excess may have been promised to another pending choice. The excess can be written off.
 - A write-off moves a price like any other use, even for a resource that can't run out.
 - It doesn't spend ahead of the pace to make up for late reports.
+- A new budget is the total for the whole plan. Setting it uses no round, and works before the first and after the last. The balances and the plan show it at once, and prices and the pace follow from the next round.
+- A new budget is refused for a position that isn't in the plan, then for a negative figure, and then for one below the spent and reserved units.
+- An option that was kept out for lack of a resource can be offered as soon as a raise makes it fit, even if the resource had run out. It still has to be worth the other resources' prices.
 - Two resources can't have the same name. Two options can, since an offer also gives its position.
 - A plan can have no rounds, resources or options, and an option can be too big ever to fit.
 - A ticket never expires. Its units stay reserved until it's reported or canceled.
