@@ -8,7 +8,9 @@ pub module
 
 must only panic explicitly
 
-import ./ledger { Ledger, can_write_off, fits, is_reserved, is_spent, is_written_off }
+import ./ledger {
+  Ledger, can_write_off, fits, is_rebudgeted, is_reserved, is_spent, is_written_off,
+}
 import ./plan as plans
 import ./policy { Policy }
 
@@ -42,6 +44,21 @@ pub data UnknownOption { position: Int }
 
 UnknownOption is Shown {
   fn text(self) -> Text { "the plan has no option at position {@position}" }
+}
+
+pub data UnknownResource { position: Int }
+
+UnknownResource is Shown {
+  fn text(self) -> Text { "the plan has no resource at position {@position}" }
+}
+
+// `least` is the resource's spent and reserved units, which a budget has to cover.
+pub data BudgetTooLow { least: Int }
+
+BudgetTooLow is Shown {
+  fn text(self) -> Text {
+    "the budget has to be at least the {@least} already spent or reserved"
+  }
 }
 
 pub data RewardNotFinite {}
@@ -235,6 +252,50 @@ pub fn Bandit.write_off(edit self, used: [Int]) fails Refusal {
   claim identical(@plan, old @plan) and @rounds_left == old @rounds_left
 
   @books.write_off(used)
+}
+
+// Sets the total for the whole plan of the resource at this position. Its remaining units change by
+// the difference. It uses no round, and prices stay as they are until the next one.
+pub fn Bandit.set_budget(edit self, resource: Int, budget: Int)
+    fails UnknownResource | InvalidPlan | BudgetTooLow {
+  claim if (old @books).balances.get(resource) is some(was) {
+    if budget < 0 {
+      fails InvalidPlan.negative_budget(name) and name == (old @plan).resources[resource].name
+    } else if budget < was.spent + was.reserved {
+      fails BudgetTooLow { least } and least == was.spent + was.reserved
+    } else {
+      succeeds
+    }
+  } else {
+    fails UnknownResource { position } and position == resource
+  }
+
+  claim if succeeds {
+    is_rebudgeted(old @books.balances, @books.balances, resource, budget)
+  }
+
+  claim if fails { identical(self, old self) }
+  claim identical(@books.pending, old @books.pending) and identical(@learner, old @learner)
+  claim @rounds_left == old @rounds_left
+
+  // The plan's budgets always match the books, and the rest of it is as it was.
+  claim identical(@plan, Plan { ..old @plan, resources: @plan.resources })
+  claim every at, was in (old @plan).resources { @plan.resources[at].name == was.name }
+
+  // The figure that it already has leaves no trace, so no later answer or price can differ.
+  claim if (old @plan).resources.get(resource)?.budget == budget {
+    succeeds and identical(self, old self)
+  }
+
+  balance = @books.balances.get(resource) else fail UnknownResource { position: resource }
+  if budget < 0 {
+    fail InvalidPlan.negative_budget(@plan.resources[resource].name)
+  }
+
+  least = balance.spent + balance.reserved
+  if budget < least { fail BudgetTooLow { least } }
+  @books.set_budget(resource, budget)
+  @plan.resources[resource].budget = budget
 }
 
 // Each resource's units, in the plan's order.

@@ -327,3 +327,69 @@ test "a resource with a price binds though no listed option needs it, unless the
   expect bandit.choose_among([1]).binding == "stock"
   expect bandit.choose_among([]).binding is none and bandit.prices()[1] > 0.0
 }
+
+test "a new budget shows at once, and keeps the rounds, prices, estimates and pending tickets" {
+  var bandit = one_resource(10, 100, [30])
+  bandit.report(bandit.next_offer().ticket, 1.0, [20])
+  pending = bandit.next_offer().ticket
+  prices = copy bandit.prices()
+
+  bandit.set_budget(0, 150)
+  expect bandit.balances() == [Balance { budget: 150, spent: 20, reserved: 30, remaining: 100 }]
+  expect bandit.plan.resources[0].budget == 150
+
+  bandit.set_budget(0, 120)
+  expect bandit.balances()[0].remaining == 70 and bandit.rounds_left == 8
+  expect bandit.prices() == prices and prices[0] > 0.0
+  expect bandit.estimates() == [Estimate { reports: 1, reward: 1.0, used: [20.0] }]
+
+  bandit.report(pending, 1.0, [5])
+  expect bandit.balances() == [Balance { budget: 120, spent: 25, reserved: 0, remaining: 95 }]
+}
+
+test "an option is offered once a new budget makes it fit" {
+  var bandit = cents_and_stock(100, 0, [[10, 1]])
+  expect bandit.choose() == Decision { choice: :pass(:nothing_fits), binding: "stock" }
+  bandit.set_budget(1, 1)
+  expect bandit.next_offer().option == 0
+  expect bandit.choose() == Decision { choice: :pass(:nothing_fits), binding: "stock" }
+  expect bandit.balances()[0] == Balance { budget: 100, spent: 0, reserved: 10, remaining: 90 }
+}
+
+test "a budget needs a position in the plan and can't be negative, but can be set at the end" {
+  var bandit = cents_and_stock(100, 0, [[10, 1]])
+  expect bandit.set_budget(2, 5) fails UnknownResource { position: 2 }
+  expect bandit.set_budget(-1, -5) fails UnknownResource { position: -1 }
+  expect bandit.set_budget(0, -1) fails InvalidPlan.negative_budget("cents")
+  expect bandit.balances().map(balance => balance.budget) == [100, 0]
+
+  for _ in 0..10 { _ = bandit.choose() }
+  bandit.set_budget(0, 200)
+  expect bandit.balances()[0].remaining == 200
+  expect bandit.choose() fails NoRoundsLeft {}
+}
+
+test "a cut can't take units that are spent or reserved" {
+  var bandit = one_resource(10, 100, [30])
+  bandit.report(bandit.next_offer().ticket, 1.0, [20])
+  pending = bandit.next_offer().ticket
+  expect bandit.set_budget(0, each(0, 19, 20, 49)) fails BudgetTooLow { least: 50 }
+  expect bandit.balances()[0].budget == 100
+
+  bandit.set_budget(0, 50)
+  expect bandit.choose().choice == :pass(:nothing_fits)
+  bandit.cancel(pending)
+  bandit.set_budget(0, 20)
+  expect bandit.balances() == [Balance { budget: 20, spent: 20, reserved: 0, remaining: 0 }]
+}
+
+test "the resource that binds goes by the worth of the new budget" {
+  var bandit = cents_and_stock(5, 5, [[1, 1]])
+  bandit.report(bandit.next_offer().ticket, 1.0, [1, 1])
+  expect bandit.choose().binding == "cents"
+
+  // At the old budgets, the lower price would make the stock worth less than the cents.
+  bandit.set_budget(1, 6)
+  expect bandit.choose().binding == "stock"
+  expect 0.0 < bandit.prices()[1] < bandit.prices()[0]
+}

@@ -195,6 +195,19 @@ pub fn Ledger.write_off(edit self, used: [Int]) fails Refusal {
   }
 }
 
+// Only the remaining units take up the difference, so the budget has to cover all the others.
+pub fn Ledger.set_budget(edit self, resource: Size, budget: Units) {
+  proved require resource < @balances.size
+  proved require budget >= @balances[resource].spent + @balances[resource].reserved
+  claim is_rebudgeted(old @balances, @balances, resource, budget)
+  claim identical(@pending, old @pending) and @issued == old @issued
+  claim @worst_cases == old @worst_cases
+
+  edit balance = @balances[resource]
+  balance.remaining += budget - balance.budget
+  balance.budget = budget
+}
+
 // The claims are written in terms of these definitions, which are never compiled.
 
 spec fn units_held(worst_cases: [List<Units>], option: Int, resource: Int) -> Int {
@@ -289,5 +302,20 @@ pub spec fn is_written_off(before: [Balance], after: [Balance], used: [Int]) -> 
       and after[resource].spent == was.spent + used[resource]
       and after[resource].reserved == was.reserved
       and after[resource].remaining == was.remaining - used[resource]
+  }
+}
+
+// Whether this resource has the new budget, with the difference in its remaining units, and every
+// other resource is as it was.
+pub spec fn is_rebudgeted(before: [Balance], after: [Balance], changed: Int, budget: Int) -> Bool {
+  after.size == before.size and every resource, was in before {
+    if resource == changed {
+      after[resource].budget == budget
+        and after[resource].spent == was.spent
+        and after[resource].reserved == was.reserved
+        and after[resource].remaining == was.remaining + budget - was.budget
+    } else {
+      after[resource] == was
+    }
   }
 }

@@ -8,6 +8,7 @@ pub type Call =
   | report(Ticket, F64, List<Int>)
   | cancel(Ticket)
   | write_off(List<Int>)
+  | set_budget(Int, Int)
 
 // However the calls go, and whichever are refused, at most one of them settles this ticket.
 pub fn count_settlements(edit bandit: Bandit, ticket: Ticket, calls: [Call]) -> Int {
@@ -44,6 +45,7 @@ fn make(edit bandit: Bandit, call: Call) -> Ticket? {
     :choose => _ = bandit.choose()
     :choose_among(available) => _ = bandit.choose_among(available)
     :write_off(used) => bandit.write_off(used)
+    :set_budget(resource, budget) => bandit.set_budget(resource, budget)
     :report(ticket, reward, used) => {
       bandit.report(ticket, reward, used)
       return ticket

@@ -1,6 +1,8 @@
 // Checks what a user reads when a call is refused.
 
-import bandit { InvalidPlan, NoRoundsLeft, Refusal, RewardNotFinite, UnknownOption }
+import bandit {
+  BudgetTooLow, InvalidPlan, NoRoundsLeft, Refusal, RewardNotFinite, UnknownOption, UnknownResource,
+}
 
 test "a refused call says why, and for which resource" {
   (refusal, message) = each<(Refusal, Text)>(
@@ -31,3 +33,7 @@ test "a refused plan names what's wrong" {
 expect "{NoRoundsLeft {}}" == "all of the planned rounds have been played"
 expect "{UnknownOption { position: -1 }}" == "the plan has no option at position -1"
 expect "{RewardNotFinite {}}" == "the reward isn't a finite number"
+expect "{UnknownResource { position: 2 }}" == "the plan has no resource at position 2"
+
+expect "{BudgetTooLow { least: 50 }}"
+  == "the budget has to be at least the 50 already spent or reserved"

@@ -10,6 +10,7 @@ type WorstCase = Int where 0 <= it <= 6
 type Amount = Int where -1 <= it <= 4
 type TicketNumber = Int where -1 <= it <= 5
 type Position = Int where -1 <= it <= 4
+type NewBudget = Int where -1 <= it <= 30
 type Rounds = Int where 0 <= it <= 20
 
 type Step =
@@ -20,6 +21,7 @@ type Step =
   | report(TicketNumber, F64, Amount, Amount)
   | cancel(TicketNumber)
   | write_off(Amount, Amount)
+  | set_budget(Position, NewBudget)
 
 // `used` is none while the offer is pending.
 data Entry { ticket: Ticket, worst_case: List<Int>, used: List<Int>? = none }
@@ -48,6 +50,12 @@ fn Model.settle(edit self, ticket: Ticket, used: [Int]) -> Bool {
   if entry.used is not none { return false }
   if not [0, 1].all(at => 0 <= used[at] <= entry.worst_case[at]) { return false }
   entry.used = copy used
+  true
+}
+
+fn Model.set_budget(edit self, at: Int, budget: Int) -> Bool {
+  if not 0 <= at < 2 or budget < @balance(at).spent + @balance(at).reserved { return false }
+  @plan.resources[at].budget = budget
   true
 }
 
@@ -142,9 +150,14 @@ test "the books agree with the history of offers" (
           model.written_off = [model.written_off[0] + a, model.written_off[1] + b]
         }
       }
+      :set_budget(at, budget) => {
+        before = copy real
+        expect is_accepted(() => real.set_budget(at, budget)) == model.set_budget(at, budget)
+        expect real.prices() == before.prices() and real.estimates() == before.estimates()
+      }
     }
 
-    expect real.balances() == [model.balance(0), model.balance(1)]
+    expect real.balances() == [model.balance(0), model.balance(1)] and real.plan == model.plan
     expect real.rounds_left == rounds - model.played
   }
 }
