@@ -1,0 +1,84 @@
+// Plays whole plans whose budgets change on the way. Each offer is reported at once.
+
+import bandit { Bandit, Option, Plan, Resource }
+
+// It always pays `prize`, and uses its whole worst case.
+data Arm { prize: F64 = 1.0, units: List<Int> }
+
+data Run { bandit: Bandit, arms: List<Arm> }
+
+fn start(budgets: [Int], take arms: List<Arm> = [Arm { units: [1] }]) -> Run {
+  plan = Plan {
+    rounds: 10_000,
+    resources: List.filled_by(budgets.size, at => Resource { name: "r{at}", budget: budgets[at] }),
+    options: arms.map(arm => Option { name: "arm", worst_case: arm.units }),
+  }
+
+  Run { bandit: Bandit(plan), arms }
+}
+
+// Returns how many of these rounds offered the option.
+fn Run.play(edit self, rounds: Int, option: Int = 0) -> Int {
+  var offers = 0
+  for _ in 0..rounds {
+    :offer(offer) = @bandit.choose().choice else continue
+    @bandit.report(offer.ticket, @arms[offer.option].prize, @arms[offer.option].units)
+    offers += Int(offer.option == option)
+  }
+
+  offers
+}
+
+fn Run.spent(self) -> Int { @bandit.balances()[0].spent }
+
+test "a raise is shared among the rounds that are left" {
+  var run = start([1000])
+  _ = run.play(5000)
+  run.bandit.set_budget(0, 3000)
+  for _ in 0..5 { expect 450 <= run.play(1000) <= 550 }
+  expect run.spent() >= 2950
+}
+
+test "what's left after a cut lasts to the end" {
+  var run = start([4000])
+  _ = run.play(5000)
+  run.bandit.set_budget(0, 2500)
+  for _ in 0..5 { expect 80 <= run.play(1000) <= 120 }
+  expect run.spent() >= 2480
+}
+
+test "a resource that began with nothing is paced from its first delivery" {
+  var run = start([0], [Arm { units: [1] }, Arm { prize: 0.5, units: [0] }])
+  expect run.play(5000, option: 1) == 5000
+  run.bandit.set_budget(0, 1000)
+  for _ in 0..5 { expect 150 <= run.play(1000) <= 250 }
+  expect run.spent() >= 980
+}
+
+test "setting a budget to the same figure before every round changes no answer or price" {
+  var setting = Bandit(start([1000]).bandit.plan), plain = copy setting
+  for _ in 0..10_000 {
+    setting.set_budget(0, 1000)
+    decision = setting.choose()
+    expect decision == plain.choose() and setting.prices() == plain.prices()
+    :offer(offer) = decision.choice else continue
+    setting.report(offer.ticket, 1.0, [1])
+    plain.report(offer.ticket, 1.0, [1])
+  }
+}
+
+test "supplies last though the budget goes up and down in every round" {
+  var run = start([1000])
+  high = each(1001, 1200)
+
+  // The pace goes by both figures in turn, so near the end it rightly passes the lower one.
+  for _ in 0..8 {
+    var offers = 0
+    for round in 0..1000 {
+      run.bandit.set_budget(0, if round % 2 == 0 { high } else { 1000 })
+      offers += run.play(1)
+    }
+
+    expect 90 <= offers <= 130
+  }
+}
