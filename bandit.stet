@@ -310,7 +310,7 @@ pub fn Bandit.balances(self) -> [Balance] {
 }
 
 // The reward that one unit of each resource has to earn, in the plan's order. It's 0 for a resource
-// that's keeping to its pace by itself, or that no option can use again.
+// that's keeping to its pace by itself, or that no option can use again within the budgets.
 pub fn Bandit.prices(self) -> [F64] {
   claim result.size == @plan.resources.size and every price in result { price != F64.infinity() }
 

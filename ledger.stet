@@ -78,7 +78,8 @@ pub fn Ledger.shortage(self, option: Size) -> Size? {
   none
 }
 
-// Whether the option would fit if the pending tickets used nothing. If not, it never will.
+// Whether the option would fit if the pending tickets used nothing. If not, only a larger budget
+// can make it fit.
 pub fn Ledger.may_yet_fit(self, option: Size) -> Bool {
   require option < @worst_cases.size
   claim result == every resource, balance in @balances {

@@ -82,6 +82,17 @@ pub fn Pacer.start_round(edit self, progress: Progress, rounds_left: Int) {
   @pace = progress.usable / F64(rounds_left)
 }
 
+// Drops the pressure that's built up, and doesn't count the use so far against the coming round.
+pub fn Pacer.restart(edit self, progress: Progress) {
+  @pressure = min(@pressure, 0.0)
+  @spent = progress.spent
+  @pending_use = progress.pending_use
+  @pace = 0.0
+}
+
+// Leaves this round without a price. The pressure stays.
+pub fn Pacer.waive_price(edit self) { @price = 0.0 }
+
 // This is the usual step of multiplicative weights, one over the root of the number of uses left.
 fn move_for(excess: F64, typical: F64, usable: F64) -> F64 {
   claim if is_in_range(excess, typical, usable) {

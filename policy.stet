@@ -3,7 +3,7 @@
 
 must only panic explicitly
 
-import ./ledger { Ledger, fits }
+import ./ledger { Ledger, Units, fits }
 import ./pacer { Pacer, Progress }
 import ./presence { Presence }
 import ./tally { Tally, doubt }
@@ -67,6 +67,8 @@ pub data Estimate { reports: Int, reward: F64, used: List<F64> }
 pub type Policy {
   arms: List<Arm>,
   pacers: List<Pacer>,
+  // Each resource's budget, as of the last round.
+  budgets: List<Units>,
   largest_reward: F64,
   // What a unit of each resource has to earn, as of the last round.
   pub readonly prices: List<F64>,
@@ -77,6 +79,7 @@ pub type Policy {
   trials: F64 = 0.0,
 }
   claim every arm in @arms { arm.uses.size == @pacers.size }
+  claim @budgets.size == @pacers.size
   claim @prices.size == @pacers.size and every price in @prices { price != F64.infinity() }
 
 pub type Pass =
@@ -104,6 +107,7 @@ pub fn Policy.new(ledger: Ledger, largest_reward: F64) -> Policy {
   Policy {
     arms: ledger.worst_cases.map(_ => untried),
     pacers: ledger.balances.map(_ => Pacer()),
+    budgets: ledger.balances.map(balance => balance.budget),
     largest_reward,
     prices: ledger.balances.map(_ => 0.0),
   }
@@ -157,16 +161,17 @@ pub fn Policy.propose(edit self, ledger: Ledger, listed: [Bool], rounds_left: In
   scale = @reward_scale()
   has_dropouts = @arms.any(arm => arm.reward.count > 0 and not arm.presence.is_expected())
   for resource in 0..@pacers.size {
-    if @has_use_for(ledger, resource) {
-      progress = @progress(ledger, resource, scale)
+    progress = @progress(ledger, resource, scale)
+    raise = ledger.balances[resource].budget - @budgets[resource]
+    @budgets[resource] = ledger.balances[resource].budget
+    if raise > 0 and @lets_one_in(ledger, resource, raise) { @pacers[resource].restart(progress) }
 
-      // Untried options are judged by the recent uses, so a dropout's would put off their trials.
-      if has_dropouts { @pacers[resource].limit_typical_use(progress.peak_use) }
-      @pacers[resource].start_round(progress, rounds_left)
-    } else {
-      // There's no pace left to fall behind, so a price would never come down by itself.
-      @pacers[resource] = Pacer()
-    }
+    // Untried options are judged by the recent uses, so a dropout's would put off their trials.
+    if has_dropouts { @pacers[resource].limit_typical_use(progress.peak_use) }
+    @pacers[resource].start_round(progress, rounds_left)
+
+    // Its pace is still followed, since a raise of any budget may bring it back into use.
+    if not @has_use_for(ledger, resource) { @pacers[resource].waive_price() }
   }
 
   rewards = @arms.map(arm => arm.hoped_reward(scale))
@@ -266,13 +271,28 @@ fn Policy.reward_scale(self) -> F64 {
   if gain > 0.0 { gain } else if least_peak.is_finite() { least_peak } else { 1.0 }
 }
 
-// Whether an option that needs the resource may yet fit. If not, none ever will. One that's left
-// out counts, however long it has been, since it may return.
+// Whether an option that needs the resource may yet fit. If not, none will without a larger budget.
+// One that's left out counts, however long it has been, since it may return.
 fn Policy.has_use_for(self, ledger: Ledger, resource: Size) -> Bool {
   require @is_for(ledger) and resource < @pacers.size
 
   for option, arm in @arms {
     if arm.may_yet_fit and ledger.worst_cases[option][resource] > 0 { return true }
+  }
+
+  false
+}
+
+// Whether this raise made enough of the resource for an option that lacked it. One that has never
+// been listed doesn't count.
+fn Policy.lets_one_in(self, ledger: Ledger, resource: Size, raise: Units) -> Bool {
+  require @is_for(ledger) and resource < @pacers.size
+
+  remaining = ledger.balances[resource].remaining
+  for option, arm in @arms {
+    worst = ledger.worst_cases[option][resource]
+    if worst == 0 or arm.presence.frequency() == 0.0 { continue }
+    if remaining - raise < worst <= remaining { return true }
   }
 
   false

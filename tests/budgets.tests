@@ -82,3 +82,52 @@ test "supplies last though the budget goes up and down in every round" {
     expect 90 <= offers <= 130
   }
 }
+
+test "a resource that had run out is offered at once after a raise, and then paced" {
+  var run = start([1000], [Arm { units: [1] }, Arm { prize: 0.5, units: [0] }])
+  _ = run.play(4000)
+  run.bandit.write_off([run.bandit.balances()[0].remaining])
+  expect run.play(each(0, 1, 1000)) == 0
+
+  run.bandit.set_budget(0, 1000 + run.bandit.rounds_left / 5)
+  expect run.play(1) == 1
+  while run.bandit.rounds_left >= 1000 { expect 180 <= run.play(1000) <= 220 }
+}
+
+test "a resource whose last units are held by pending offers is offered at once after a raise" {
+  var run = start([1])
+  expect run.bandit.choose().choice is :offer(_)
+  expect run.play(each(0, 1, 1000)) == 0
+  run.bandit.set_budget(0, each(2, 100, Int.max_value()))
+  expect run.play(1) == 1
+}
+
+test "an option is offered at once after a raise, though a smaller one was never kept out" {
+  var run = start([103], [Arm { units: [100] }, Arm { prize: 0.001, units: [1] }])
+  expect run.play(10) == 1
+  run.bandit.set_budget(0, 10_000)
+  expect run.play(1) == 1
+}
+
+test "a resource that was only idle for lack of another isn't dear when that one is raised" {
+  var run = start([100_000, 1000], [Arm { units: [10, 1] }])
+  _ = run.play(5000)
+  run.bandit.set_budget(1, run.bandit.balances()[1].spent)
+  expect run.play(100) == 0 and run.bandit.prices() == [0.0, 0.0]
+
+  run.bandit.set_budget(1, 2000)
+  expect run.play(1) == 1 and run.bandit.prices() == [0.0, 0.0]
+}
+
+test "one resource lasts though another keeps running out and being raised" {
+  var run = start([10_000, 0], [Arm { units: [10, 1] }])
+  for _ in 0..10 {
+    var offers = 0
+    for _ in 0..500 {
+      run.bandit.set_budget(1, run.bandit.balances()[1].spent + 1)
+      offers += run.play(2)
+    }
+
+    expect 80 <= offers <= 120
+  }
+}
