@@ -38,6 +38,7 @@
 - A new budget is the total for the whole plan. Setting it uses no round, and works before the first and after the last. The balances and the plan show it at once, and prices and the pace follow from the next round.
 - A new budget is refused for a position that isn't in the plan, then for a negative figure, and then for one below the spent and reserved units.
 - An option that was kept out for lack of a resource can be offered as soon as a raise makes it fit, even if the resource had run out. That resource's price starts again from zero, unless the option has never been listed. The option still has to be worth the other resources' prices, whose paces are followed even while nothing can use them.
+- A price also starts again from zero after a raise that more than doubles a supply of fewer than 10 uses. After any other change it carries on, and moves to suit the new pace.
 - Two resources can't have the same name. Two options can, since an offer also gives its position.
 - A plan can have no rounds, resources or options, and an option can be too big ever to fit.
 - A ticket never expires. Its units stay reserved until it's reported or canceled.

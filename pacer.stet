@@ -17,6 +17,9 @@ const lowest_pressure = -0.5
 // The weight of the latest use in the typical one.
 const recency = 0.05
 
+// With fewer uses left than this, each one moves the pressure by a lot.
+const few_uses = 10.0
+
 pub type Pacer {
   // The price of one unit, as a share of the best reward on offer.
   pub readonly price: F64 = 0.0,
@@ -42,6 +45,13 @@ pub data Progress {
   largest_use: F64,
   // The most that one choice has used, of those that can still be made.
   peak_use: F64,
+}
+
+// Whether this raise more than doubled a supply that was down to its last few uses. The pressure
+// from their large steps would take many of the new, small ones to let out.
+pub fn Progress.was_refilled_by(self, raise: Units) -> Bool {
+  before = max(@usable - F64(raise), 0.0)
+  before < few_uses * @largest_use and @usable > 2.0 * before
 }
 
 pub fn Pacer.new() -> Pacer { Pacer {} }

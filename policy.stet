@@ -164,7 +164,9 @@ pub fn Policy.propose(edit self, ledger: Ledger, listed: [Bool], rounds_left: In
     progress = @progress(ledger, resource, scale)
     raise = ledger.balances[resource].budget - @budgets[resource]
     @budgets[resource] = ledger.balances[resource].budget
-    if raise > 0 and @lets_one_in(ledger, resource, raise) { @pacers[resource].restart(progress) }
+    if raise > 0 and (@lets_one_in(ledger, resource, raise) or progress.was_refilled_by(raise)) {
+      @pacers[resource].restart(progress)
+    }
 
     // Untried options are judged by the recent uses, so a dropout's would put off their trials.
     if has_dropouts { @pacers[resource].limit_typical_use(progress.peak_use) }

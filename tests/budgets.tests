@@ -131,3 +131,25 @@ test "one resource lasts though another keeps running out and being raised" {
     expect 80 <= offers <= 120
   }
 }
+
+test "the price of the last few units doesn't hold back a large delivery" {
+  unit = each(1, 200)
+  var run = start([each(2, 3, 5, 10) * unit], [Arm { units: [unit] }])
+  _ = run.play(100)
+  expect run.bandit.balances()[0].remaining > 0
+
+  // The pace is now an offer in every ten rounds.
+  run.bandit.set_budget(0, 1000 * unit)
+  expect 10 <= run.play(100) <= 25
+}
+
+test "a resource still gets a price if a large raise is made and undone again and again" {
+  var run = start([1000])
+  for round in 0..1000 {
+    run.bandit.set_budget(0, if round % 2 == 0 { 3000 } else { 1000 })
+    _ = run.play(1)
+  }
+
+  // The higher figure alone would allow 300.
+  expect 150 <= run.spent() <= 300
+}
