@@ -4,6 +4,7 @@ import bandit { Bandit, Choice, Decision, Offer, Option, Plan, Resource }
 
 type Budget = Int where 0 <= it <= 300
 type WorstCase = Int where 0 <= it <= 20
+type Position = Int where 0 <= it <= 1
 type Reward = Int where -3 <= it <= 3
 type Repeats = Int where 1 <= it <= 30
 type Options = List<(WorstCase, WorstCase)> where 1 <= it.size <= 6
@@ -12,8 +13,11 @@ type Spells = List<Spell> where it.size <= 20
 // What happens to the oldest pending offer. The flags say which resources it used in full.
 type Outcome = wait | report(Reward, Bool, Bool) | cancel
 
-// Some rounds in a row, each with the same list and followed by the same outcome.
-data Spell { rounds: Repeats, is_listed: [Bool; 6], outcome: Outcome }
+// Some rounds in a row, each with the same list and followed by the same outcome. Before them, one
+// resource's budget may be set so that `remaining` units remain.
+data Spell { rounds: Repeats, is_listed: [Bool; 6], outcome: Outcome, change: Change? = none }
+
+data Change { resource: Position, remaining: Budget }
 
 data History { budgets: (Budget, Budget), worst_cases: Options, spells: Spells }
 
@@ -36,6 +40,11 @@ fn History.play<E>(
 
   var seen = List<Seen>(), pending = Deque<Offer>()
   for spell in @spells {
+    if spell.change is some(change) {
+      balance = shop.balances()[change.resource]
+      shop.set_budget(change.resource, balance.spent + balance.reserved + change.remaining)
+    }
+
     for _ in 0..spell.rounds {
       decision = choose(edit shop, @positions().filter(option => spell.is_listed[option]))
       seen.push(Seen { decision, prices: shop.prices() })
@@ -66,6 +75,22 @@ test "listing every option is the same as giving no list" (history: History) {
 test "the order of a list and its repeats make no difference" (history: History) {
   expect history.play((edit shop, list) => shop.choose_among(list.reversed() + list.last_items(1)))
     == history.play(as_listed)
+}
+
+test "setting a budget to its own figure changes nothing, even by way of another" (
+  history: History,
+  at: Position,
+  detour: Budget?,
+) {
+  expect history.play(as_listed) == history.play((edit shop, available) => {
+    balance = shop.balances()[at]
+    if detour is some(units) {
+      shop.set_budget(at, balance.spent + balance.reserved + units)
+    }
+
+    shop.set_budget(at, balance.budget)
+    shop.choose_among(available)
+  })
 }
 
 fn choices(rounds: [Seen]) -> List<Choice> { rounds.map(seen => seen.decision.choice) }

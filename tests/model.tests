@@ -166,7 +166,7 @@ test "the books agree with the history of offers" (
 test "amounts and rewards of any size leave the prices and estimates finite" (
   budget: Int,
   worst_cases: List<Int>,
-  outcomes: List<(F64, u8)>,
+  outcomes: List<(F64, u8, Int?)>,
   spare_rounds: Size,
 ) {
   plan = Plan {
@@ -180,7 +180,12 @@ test "amounts and rewards of any size leave the prices and estimates finite" (
   }
 
   var real = Bandit(plan)
-  for (reward, share) in outcomes {
+  for (reward, share, new_budget) in outcomes {
+    if new_budget is some(units) {
+      balance = real.balances()[0]
+      real.set_budget(0, max(units & Int.max_value(), balance.spent + balance.reserved))
+    }
+
     if real.choose().choice is :offer(offer) and reward.is_finite() {
       worst = plan.options[offer.option].worst_case[0]
       real.report(offer.ticket, reward, [

@@ -4,12 +4,14 @@ import bandit { Bandit, Choice, Decision, Offer, Option, Plan, Resource }
 
 type Budget = Int where 0 <= it <= 200
 type WorstCase = Int where 0 <= it <= 20
+type Position = Int where 0 <= it <= 1
 type Reward = Int where -3 <= it <= 3
 type SpareRounds = Int where 2 <= it <= 500
 
 // What happens after a round. A report is of the oldest pending offer, and its flags say which
-// resources it used in full.
-type Step = wait | report(Reward, Bool, Bool) | cancel
+// resources it used in full. `leave` comes before its round instead, and sets a resource's budget
+// so that this many units remain.
+type Step = wait | report(Reward, Bool, Bool) | cancel | leave(Position, Budget)
 
 data History {
   budgets: (Budget, Budget),
@@ -33,10 +35,15 @@ fn History.play(self, check: fn(Bandit, Decision), spoiled: Int = 0) -> Bandit {
   shop.write_off([spoiled, 0])
   var pending = Deque<Offer>()
   for step in @steps {
+    if step is :leave(at, remaining) {
+      balance = shop.balances()[at]
+      shop.set_budget(at, balance.spent + balance.reserved + remaining)
+    }
+
     decision = shop.choose()
     check(shop, decision)
     if decision.choice is :offer(offer) { pending.push_back(offer) }
-    if step is :wait { continue }
+    if step is :wait | :leave(_, _) { continue }
     oldest = pending.pop_front() else continue
     if step is :report(reward, uses_a, uses_b) {
       (a, b) = @worst_cases[oldest.option]
