@@ -20,6 +20,8 @@ data World {
   // No outcome is known until this many rounds after its offer.
   delay: Int = 0,
   largest_reward: F64 = 0.0,
+  // The first resource's budget is set to this halfway through.
+  revised_budget: Int? = none,
 }
 
 // `reward` adds up the true means of what was offered, which leaves out the luck of the draws.
@@ -53,6 +55,7 @@ fn World.play(self, seed: Int) -> Run {
   var run = Run { bandit: Bandit(@plan()), rounds_by_option: @arms.map(_ => List<Int>()) }
   var rng = random.new(seed), pending = Deque<(Int, Offer)>()
   for round in 0..@rounds {
+    if round == @rounds / 2 and @revised_budget is some(budget) { run.bandit.set_budget(0, budget) }
     decision = run.bandit.choose()
     run.bindings.push(decision.binding)
     if round == @rounds / 2 { run.halfway_prices = copy run.bandit.prices() }
@@ -117,6 +120,20 @@ test "with a tight budget, it takes the thrifty option and passes between times"
   run = World { budgets: [5000], arms: rich_thrifty_and_poor }.play(each(0..3))
   best = 2500.0 * 0.5
   expect run.reward > 0.88 * best and run.offers_between(9000, 10_000) > 180
+}
+
+test "it moves to the mix that suits a new budget, with reports still to come" {
+  // One half has 2 units a round, which suits the thrifty option, and the other has 6, for a mix.
+  world = World {
+    budgets: [each(20_000, 60_000)],
+    revised_budget: 40_000,
+    arms: rich_thrifty_and_poor,
+    delay: 20,
+  }
+
+  run = world.play(each(0..3))
+  best = 5000.0 * 0.5 + 2500.0 * 0.9 + 2500.0 * 0.5
+  expect run.reward > 0.95 * best and run.offers_between(9000, 10_000) > 850
 }
 
 test "it balances two resources, whatever the units of use and reward" {
