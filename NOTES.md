@@ -33,7 +33,7 @@
 - Options are explored in the hope of the largest gain that's been foretold, or seen from an expected option. They all share that one scale. One option's losses don't make it explore the others more.
 - A tie between options goes to the one that's earlier in the plan.
 - Use above a worst case is refused, and its reservation stays, since the excess may have been promised to another pending choice. The excess can be written off.
-- A write-off moves a price like any other use, even for a resource that can't run out.
+- A write-off moves a price like any other use, even for a resource that can't run out. A raise that starts a price again from zero forgives all use up to the next round, write-offs included.
 - It doesn't spend ahead of the pace to make up for late reports.
 - A new budget is the total for the whole plan. Setting it uses no round, and works before the first and after the last. The balances and the plan show it at once, and prices and the pace follow from the next round.
 - A new budget is refused for a position that isn't in the plan, then for a negative figure, and then for one below the spent and reserved units.

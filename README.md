@@ -4,7 +4,7 @@ Learns which options pay best when each also uses up scarce resources, such as m
 Add it with `stet add DIR local/bandit`, where DIR is this folder.
 
 ```stet
-import local/bandit { Bandit, Option, Plan, Resource }
+import local/bandit { Bandit, BudgetTooLow, Option, Plan, Resource }
 
 fn main() {
   var shop = Bandit(Plan {
@@ -40,6 +40,16 @@ available: List<Int> = if visitor.has_address { [0, 1] } else { [0] }
 decision = shop.choose_among(available)
 ```
 
+If a budget is revised, give the resource's position in the plan and its new total for the whole plan. The bandit keeps what it has learned and its pending tickets, and from the next round it shares what remains among the rounds that are left:
+
+```stet
+// Another 50 mugs have arrived.
+shop.set_budget(1, shop.plan.resources[1].budget + 50)
+
+// Trim the campaign to 40,000 cents, or as near to that as it can still go.
+shop.set_budget(0, 40_000) catch BudgetTooLow(refusal) { shop.set_budget(0, refusal.least) }
+```
+
 Amounts are whole units, listed in the order of the plan's resources. A reward is any finite number. `largest_reward` is optional and isn't a limit, but give it if the big rewards are rare, or the bandit may give up on an option before it has seen one. Keep it within about ten times the real rewards, since a far larger one keeps the bandit exploring. All options share one scale of reward, so cap freak rewards before you report them: one order at 100 times the usual size cut a shop from 96% of the best reward to 81%. demo/main.stet is a fuller program, with random outcomes and late reports.
 
 | Call | What it does |
@@ -50,6 +60,7 @@ Amounts are whole units, listed in the order of the plan's resources. A reward i
 | `report(ticket, reward, used)` | Settles a ticket, in any order and even after the last round. It spends what was used, and releases the rest. It fails with `RewardNotFinite`, or with a `Refusal` such as `:already_settled` or `:over_worst_case`. |
 | `cancel(ticket)` | Settles a ticket whose offer wasn't carried out. It spends nothing and learns nothing, so the same option is likely to be offered next, and the round isn't given back. |
 | `write_off(used)` | Spends remaining units outside any offer. If a choice overran its worst case, report the worst case and write off the excess. |
+| `set_budget(resource, budget)` | Sets one resource's total, at any time and without using a round. The balances and `plan` show it at once, and prices move from the next round. It fails with `UnknownResource` for a position that isn't in the plan, with the `InvalidPlan` `:negative_budget` for a negative figure, and with `BudgetTooLow` for one below the spent and reserved units. |
 | `balances()` | Each resource's budget, and its spent, reserved and remaining units. |
 | `prices()` | The reward that one unit of each resource has to earn, as of the last round. A price too large for a float is given as the largest float. |
 | `estimates()` | Each option's mean reward and use, or none if it has no reports. |
@@ -88,6 +99,8 @@ It assumes that an option's odds don't change over time. It learns by trying, so
 - For every resource, spent, reserved and remaining units add up exactly to the budget, and none of them is negative. The reserved units are exactly the worst cases of the pending offers.
 - A report is accepted exactly when its ticket is pending, its reward is finite, and each amount is between zero and the worst case. It spends just those amounts, and leaves the other tickets alone.
 - A ticket is settled at most once, whatever calls are made (proved.stet).
+- A new budget is accepted exactly when its position is in the plan and it covers the spent and reserved units, and each refusal is the one that's given above. It shows in the balances and the plan, and moves that resource's remaining units by the difference. Every other resource's units, the pending tickets, the rounds that are left, the prices and all that was learned stay as they were.
+- Setting a budget to the figure that it already has is accepted and leaves the bandit exactly as it was, so no later answer or price changes.
 - A call that's refused changes nothing, and no call brings back spent units or played rounds.
 - `choose` and `choose_among` together answer once for each planned round, and then fail with `NoRoundsLeft`.
 - When options are listed and none fits, the resource that's named is the one that keeps out the most of them, and the earliest of those that tie. An empty list names none.
@@ -95,14 +108,16 @@ It assumes that an option's odds don't change over time. It learns by trying, so
 These proofs about the learner stop short of what you see:
 - For each option, the learner waits for exactly as many outcomes as there are pending tickets. An accepted report adds one to its own option's count of reports, and no other call changes what's recorded of any option. The means that `estimates()` gives are only tested.
 - Of the listed options that fit, it picks the one with the highest score above zero, and the earliest of those that tie. The scores are only tested.
-- Each price comes from a *pressure*. That rises in a round when the resource's use is ahead of its pace, and falls when it's behind, unless it's at a limit or the gap is under a billionth of what's left or of a typical use. This is proved for one round's step (pacer.stet), given figures in the range of real amounts. The step is skipped, and the price is 0, once no option can use the resource again. Working out the use, the pace and the upper limit, when to skip the step, and that more pressure means a higher price, are only tested.
+- Each price comes from a *pressure*. That rises in a round when the resource's use is ahead of its pace, and falls when it's behind, unless it's at a limit or the gap is under a billionth of what's left or of a typical use. This is proved for one round's step (pacer.stet), given figures in the range of real amounts. Outside that step, the price is set to 0 while no option can use the resource again within the budgets, and the pressure is dropped after a raise that lets an option in or refills a nearly empty supply. Working out the use, the pace and the upper limit, when those two happen, and that more pressure means a higher price, are only tested.
 - No price is infinite. That none is negative or NaN is only tested.
 
 ## What's only tested
-Besides those, tests alone cover the size and unit of a price, which resource is named when something fits, which reason any other refusal gives, and the wording of them all. They also cover how well it learns, how long supplies last, and how it prices and paces around options that are left out.
+Besides those, tests alone cover the size and unit of a price, which resource is named when something fits, which reason any other refusal gives, and the wording of them all. They also cover how well it learns, how long supplies last, and how it prices and paces around options that are left out and after a budget changes.
 
 tests/worlds.tests plays simulated plans, mostly of 10,000 rounds, and compares them with the best steady mix of options for someone who knows the odds. It requires 95% of that reward or more, and 88% where the budget covers only one round in four. Its tests of late reports require less: with the demo's promotions, from 92% for a delay of 20 rounds to 60% for one of 3,000. It also draws smaller plans with heavy losses, early bad luck, one huge use or large worst cases.
 
 tests/lists.tests plays plans whose options come and go. With each of the demo's promotions open to half of the visitors, it requires 90% of the best reward. tests/comparing.tests checks, after generated series of calls, that the order of a list and its repeats make no difference, and that an option that's never listed changes no choice.
 
-tests/model.tests compares the books with a plain history, and tests/pricing.tests checks the prices and the resource that binds, both after generated series of calls.
+tests/budgets.tests plays plans whose budgets are raised, cut or run out and refilled, and counts the offers that follow.
+
+tests/model.tests compares the books with a plain history, and tests/pricing.tests checks the prices and the resource that binds, both after generated series of calls. Those series, and the ones in tests/comparing.tests, change budgets too.
