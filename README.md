@@ -92,23 +92,26 @@ So report as soon as you know, and keep the worst cases close to the real use. W
 It assumes that an option's odds don't change over time. It learns by trying, so a budget that covers only a few uses of each option goes mostly on exploring. An option that only loses is still tried about eight times in 10,000 rounds, however much it loses, and more often if its losses are small beside the others' gains. One that pays a thousand times what the others do blurs their prices, and the choice among them. An option whose worst case is a large part of a budget can stop fitting before the end, if a smaller option pays well enough to be left the last units.
 
 ## What's proved
+The proofs cover the books, and which options can be offered. That supplies last and go to the best options, or that anything is offered at all, is only tested.
+
 - An option is offered only if its worst case fits what remains after the pending choices. The pass is `:nothing_fits` exactly when no listed option does. With no list, every option counts as listed.
 - An option is offered only if it was listed for that round.
 - Listing every option, in any order and with any repeats, gives exactly the same answer as giving no list, and leaves the bandit the same for later calls (proved.stet).
 - While there are rounds left, a list is refused exactly when it has a position that isn't in the plan, and the refusal gives the first.
 - For every resource, spent, reserved and remaining units add up exactly to the budget, and none of them is negative. The reserved units are exactly the worst cases of the pending offers.
-- A report is accepted exactly when its ticket is pending, its reward is finite, and each amount is between zero and the worst case. It spends just those amounts, and leaves the other tickets alone.
+- A report is accepted exactly when its ticket is pending, its reward is finite, and it has one amount for each resource, between zero and the worst case. It spends just those amounts, and leaves the other tickets alone.
 - A ticket is settled at most once, whatever calls are made (proved.stet).
-- A new budget is accepted exactly when its position is in the plan and it covers the spent and reserved units, and each refusal is the one that's given above. It shows in the balances and the plan, and moves that resource's remaining units by the difference. Every other resource's units, the pending tickets, the rounds that are left, the prices and all that was learned stay as they were.
+- A new budget is accepted exactly when its position is in the plan and it covers the spent and reserved units, and each refusal is the one that's given above. It shows in the balances and the plan, and moves that resource's remaining units by the difference. Every other resource's units, the pending tickets, the rounds that are left and all that was learned stay as they were. So do the prices, until the next round.
 - Setting a budget to the figure that it already has is accepted and leaves the bandit exactly as it was, so no later answer or price changes.
 - A call that's refused changes nothing, and no call brings back spent units or played rounds.
 - `choose` and `choose_among` together answer once for each planned round, and then fail with `NoRoundsLeft`.
 - When options are listed and none fits, the resource that's named is the one that keeps out the most of them, and the earliest of those that tie. An empty list names none.
 
 These proofs about the learner stop short of what you see:
-- For each option, the learner waits for exactly as many outcomes as there are pending tickets. An accepted report adds one to its own option's count of reports, and no other call changes what's recorded of any option. The means that `estimates()` gives are only tested.
+- For each option, the learner waits for exactly as many outcomes as there are pending tickets. An accepted report adds one to its own option's count of reports, and no other call changes any option's recorded rewards or uses. The figures that `estimates()` gives are only tested.
 - Of the listed options that fit, it picks the one with the highest score above zero, and the earliest of those that tie. The scores are only tested.
-- Each price comes from a *pressure*. That rises in a round when the resource's use is ahead of its pace, and falls when it's behind, unless it's at a limit or the gap is under a billionth of what's left or of a typical use. This is proved for one round's step (pacer.stet), given figures in the range of real amounts. Outside that step, the price is set to 0 while no option can use the resource again within the budgets, and the pressure is dropped after a raise that lets an option in or refills a nearly empty supply. Working out the use, the pace and the upper limit, when those two happen, and that more pressure means a higher price, are only tested.
+- Each price comes from a *pressure*, which takes one step a round (pacer.stet). The step is up if the resource's use is ahead of its pace, and down if it's behind. It may stay put at a limit, or for a gap of under a billionth of what's left or of a typical use. The proof assumes figures in the range of real amounts. Working out the use, the pace and the upper limit is only tested, and so is that more pressure means a higher price.
+- That proof doesn't mean that a resource that's going too fast always gets dearer. Its price starts again from zero after a raise that lets an option in or refills a nearly empty supply, however fast it was going. It also has no price while no option can use it again within the budgets. When those two happen is only tested.
 - No price is infinite. That none is negative or NaN is only tested.
 
 ## What's only tested
