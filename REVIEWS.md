@@ -1,5 +1,37 @@
 # Reviews
 
+## 2027-01-09, of 23c6f7b
+A second look at the same code, with no budget changed. Three more bugs were found: two where some outcomes are reported later than others, and one where an option's losses vary. No budget was ever exceeded. The first review's two bugs, further down, are still open.
+
+Every plan here has 10,000 rounds and no `largest_reward`.
+
+### Bugs
+**1. The whole budget goes at once if sales are reported later than refusals.**
+- Input: 100 mugs, and one option with a worst case of 1 mug. Every fourth offer is a sale, which pays 1, uses the mug and is reported 500 rounds later, as when it ships. The others pay and use nothing, and are reported at once.
+- Right answer: about 10 mugs in each 1,000 rounds, to the end. That's rule 6 in NOTES.md and the first sentence of SPEC.md. If the refusals are 500 rounds late too, the offers go on until round 9,978. So following README.md's advice to "report as soon as you know" is what does the harm.
+- What it did: it made an offer in every round, and **the last mug went in round 400**. The price was still 0 then, though all 100 mugs were reserved. With sales at random, the last one went between rounds 308 and 499 in each of 100 runs.
+- The demo's promotions show it too. With only the sales 1,000 rounds late, 46% of the cents went in the first 1,000 rounds. At 3,000 rounds late, the cents were gone by round 3,000, at least two thirds of the mugs were never used, and the reward was 50% of the best, where README.md's table has 62%. Those are from 40 runs each.
+
+**2. An option that only loses is offered hundreds of times if its losses vary.**
+- Input: 1,000 units. A pays 1 for 1 unit. B needs nothing, and pays 0, except that every 50th offer of it loses 100. Each offer is reported at once.
+- Right answer: B is dropped soon after its first loss, and the total stays well above zero. README.md says that such an option is "tried about eight times in 10,000 rounds, however much it loses, and more often if its losses are small beside the others' gains". B never gains, and its mean loss is twice A's gain. A B that loses 2 every time does get 8 offers, for a total of 984.
+- What it did: **B was offered 550 times and lost 100 eleven times, for a total of -100**, which is worse than always passing. With the losses at random, the total was negative in 86 of 100 runs. `largest_reward: 1.0` makes no difference.
+- It doesn't take a reward of 0. A B that loses 1, and 100 on every fifth offer, got 77 offers, for a total of -562. That's worse than one that loses 100 every time, which gets 8 offers and a total of 200.
+
+**3. Supplies run out early if a few tickets stay pending while the rest are reported.**
+- Input: 100,000 units, and one option with a worst case of 1,000, which always pays 1 and uses 10. Every tenth ticket isn't reported before the end, as when a crawler's job hangs. The others are reported at once.
+- Right answer: about 90 offers in each 1,000 rounds, to the end. That's rule 6, and NOTES.md lets a ticket stay pending for good. README.md warns that late reports leave units unspent, but not that offers stop early. If no ticket at all is reported, they go on evenly until round 9,941.
+- What it did: 635, 201, 58 and 16 offers in the first four blocks of 1,000 rounds, and **none after round 3,933**.
+
+### For the owner to decide
+- **Should an option with no reports yet be offered without limit?** A pays 1 for 1 of 1,000 units, and B needs nothing and always loses 100. With reports 200 rounds late, B got 166 offers, for a total of -15,600. With them 1,000 late it got 886. Nothing is known of B until its first report, but README.md's "about eight times" doesn't say that it needs prompt reports.
+- **Should a resource bind when only trials of a worse option use it?** There are 1,500 units. A pays 10 and needs nothing, and B pays 3 for 100 units. The resource was named in 7,000 rounds, though 500 units were left at the end, and 100 times the budget earns exactly the same. That follows NOTES.md, but a user could buy more for nothing, and bandit.stet calls it the resource "that's holding the reward back".
+
+### What was tried
+- 34,000 whole plans of 10,000 or 40,000 rounds, with up to 5 options and 3 resources, each compared with the best steady mix. They had random lists, a different delay for each option, loose worst cases, rare rewards and losses. Those that earned least or spent earliest were looked at, and came from exploring, bad luck or a worst case near the whole budget. The lists showed no bug.
+- By hand: delays that depend on the outcome, lost tickets, batches of up to 5,000 rounds, losses of several sizes, options that take turns by day and night, 200 rarely listed options, and one that's too big ever to fit.
+- Times: 4 million tickets pending at once were offered and reported in 2 s, and a plan with 50,000 resources starts in under 1 s.
+
 ## 2027-01-09, of 75163af
 Two bugs were found, both after repeated changes of a budget. No budget was ever exceeded.
 
