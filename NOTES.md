@@ -1,7 +1,7 @@
 # Notes
 
 ## Open questions about the spec
-- **What if a budget is cut below what's already spent and reserved?** The ticket doesn't say, and accepting it would break rule 1 or 2. So it's refused, and the refusal gives the least figure that would be accepted. To go lower, cancel or report pending tickets first.
+None.
 
 ## Rules that must always hold
 1. I'm only offered an option whose worst case fits what remains after my pending choices, so I never go over a budget.
@@ -9,7 +9,7 @@
 3. An outcome settles its reservation only once, however often I report it.
 4. A call that's refused changes nothing.
 5. I get one answer for each planned round, and no more.
-6. A resource that's going too fast gets dearer, so that my supplies last for the planned rounds.
+6. A resource that's going too fast gets dearer, so that my supplies last for the planned rounds, even if some outcomes are reported later than others, or never.
 7. Over time, my supplies go to the options that pay best for them.
 8. I'm never offered an option that I didn't list for that round.
 9. I'm told that nothing fits exactly when none of the options that I listed fits.
@@ -17,6 +17,8 @@
 11. Changing a budget keeps all that was learned about the options.
 12. Changing one resource's budget leaves every other resource's units as they were.
 13. Setting a budget to the figure that it already has changes no later answer or price.
+14. Changing a budget again and again doesn't make it run out early, or hand it to an option that's known to pay far less for it.
+15. An option that never gains is dropped, even if its losses vary.
 
 ## Other rules
 - The resource that binds is the one whose whole budget, as it now stands, is worth most at the current prices. If none has a price, it's the one that keeps out the most promising option, if any does. That's the first listed option with no reports, or else the one with the best mean reward above zero. If nothing fits, it's the one that keeps out the most listed options. A tie goes to the earlier resource.
@@ -36,7 +38,7 @@
 - A write-off moves a price like any other use, even for a resource that can't run out. A raise that starts a price again from zero forgives all use up to the next round, write-offs included.
 - It doesn't spend ahead of the pace to make up for late reports.
 - A new budget is the total for the whole plan. Setting it uses no round, and works before the first and after the last. The balances and the plan show it at once, and prices and the pace follow from the next round.
-- A new budget is refused for a position that isn't in the plan, then for a negative figure, and then for one below the spent and reserved units.
+- A new budget is refused for a position that isn't in the plan, then for a negative figure, and then for one below the spent and reserved units. That refusal gives the least figure that would be accepted.
 - An option that was kept out for lack of a resource can be offered as soon as a raise makes it fit, even if the resource had run out. That resource's price starts again from zero, unless the option has never been listed. The option still has to be worth the other resources' prices, whose paces are followed even while nothing can use them.
 - A price also starts again from zero after a raise that more than doubles a supply of fewer than 10 uses. After any other change it carries on, and moves to suit the new pace.
 - Two resources can't have the same name. Two options can, since an offer also gives its position.
