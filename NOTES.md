@@ -36,6 +36,8 @@ None.
 - A tie between options goes to the one that's earlier in the plan.
 - Use above a worst case is refused, and its reservation stays, since the excess may have been promised to another pending choice. The excess can be written off.
 - A write-off moves a price like any other use, even for a resource that can't run out. A raise that starts a price again from zero forgives all use up to the next round, write-offs included.
+- An overdue ticket's worst case counts toward the pace, and toward what its option is thought to cost. It doesn't show in `estimates()`. A ticket stays overdue until it's settled, and a cancel says nothing about how long reports take.
+- Once an option has had an overdue ticket, its resources' prices move in steps that suit its worst case, so they move more slowly if that's loose.
 - It doesn't spend ahead of the pace to make up for late reports.
 - A new budget is the total for the whole plan. Setting it uses no round, and works before the first and after the last. The balances and the plan show it at once, and prices and the pace follow from the next round.
 - A new budget is refused for a position that isn't in the plan, then for a negative figure, and then for one below the spent and reserved units. That refusal gives the least figure that would be accepted.

@@ -80,6 +80,10 @@ A Bandit is a plain value that uses no clock, randomness or files, so the same c
 
 So report as soon as you know, and keep the worst cases close to the real use. Where they're exact, a delay strands nothing, and only slows the learning.
 
+**An overdue ticket counts as using its worst case,** until it's settled. It's overdue once it has waited longer than its option's reports usually take: their mean wait, plus four standard deviations and two rounds. Only reports that came in time count toward that. Any other pending ticket counts as an average one, or as its worst case if the option has no reports yet. So supplies last when sales are reported later than refusals, or when some jobs hang for good. The rule is a guess, and can be wrong either way:
+- A ticket is trusted until it's overdue. If even the quick reports take hundreds of rounds, much of what's left can go before it's noticed that the sales are slower still, or that the reports have stopped. Offers are then rare, or stop until units come back.
+- An overdue ticket that turns out to use little has held other offers back. With a worst case of 100 times the real use, reporting one ticket in ten 100 rounds late costs about 15% of the offers. Cancel a ticket as soon as you know that it used nothing and will have no report.
+
 **Units aren't saved through a long absence.** Being left out isn't held against an option, and units are kept for a good one that's listed every few rounds. But nobody knows what will be listed later, so after a while the options that are there get the units, at the usual pace. With 2,000 units for 10,000 rounds, one option that pays 1 for a unit, and another that pays 0.2 and is always listed:
 
 | The better option is listed | Reward, as a share of the possible 2,000 |
@@ -108,7 +112,7 @@ The proofs cover the books, and which options can be offered. That supplies last
 - When options are listed and none fits, the resource that's named is the one that keeps out the most of them, and the earliest of those that tie. An empty list names none.
 
 These proofs about the learner stop short of what you see:
-- For each option, the learner waits for exactly as many outcomes as there are pending tickets. An accepted report adds one to its own option's count of reports, and no other call changes any option's recorded rewards or uses. The figures that `estimates()` gives are only tested.
+- For each option, the learner waits for exactly as many outcomes as there are pending tickets. An accepted report adds one to its own option's count of reports, and no other call changes any option's recorded rewards or uses. The figures that `estimates()` gives are only tested, and so is which tickets are overdue.
 - Of the listed options that fit, it picks the one with the highest score above zero, and the earliest of those that tie. The scores are only tested.
 - Each price comes from a *pressure*, which takes one step a round (pacer.stet). The step is up if the resource's use is ahead of its pace, and down if it's behind. It may stay put at a limit, or for a gap of under a billionth of what's left or of a typical use. The proof assumes figures in the range of real amounts. Working out the use, the pace and the upper limit is only tested, and so is that more pressure means a higher price.
 - That proof doesn't mean that a resource that's going too fast always gets dearer. Its price starts again from zero after a raise that lets an option in or refills a nearly empty supply, however fast it was going. It also has no price while no option can use it again within the budgets. When those two happen is only tested.
@@ -118,6 +122,8 @@ These proofs about the learner stop short of what you see:
 Besides those, tests alone cover the size and unit of a price, which resource is named when something fits, which reason any other refusal gives, and the wording of them all. They also cover how well it learns, how long supplies last, and how it prices and paces around options that are left out and after a budget changes.
 
 tests/worlds.tests plays simulated plans, mostly of 10,000 rounds, and compares them with the best steady mix of options for someone who knows the odds. It requires 95% of that reward or more, and 88% where the budget covers only one round in four. Its tests of late reports require less: with the demo's promotions, from 92% for a delay of 20 rounds to 60% for one of 3,000. It also draws smaller plans with heavy losses, early bad luck, one huge use or large worst cases.
+
+tests/late.tests plays plans in which some outcomes are reported later than others, or never, and draws their uses and delays.
 
 tests/lists.tests plays plans whose options come and go. With each of the demo's promotions open to half of the visitors, it requires 90% of the best reward. tests/comparing.tests checks, after generated series of calls, that the order of a list and its repeats make no difference, and that an option that's never listed changes no choice.
 

@@ -225,7 +225,7 @@ pub fn Bandit.report(edit self, ticket: Ticket, reward: F64, used: [Int])
 
   if not reward.is_finite() { fail RewardNotFinite {} }
   option = @books.settle(ticket, used)
-  @learner.learn(option, reward, used)
+  @learner.learn(option, ticket, reward, used)
 }
 
 // Settles an offer that wasn't carried out. Its whole reservation is released, and nothing is
@@ -239,7 +239,7 @@ pub fn Bandit.cancel(edit self, ticket: Ticket) fails Refusal {
   claim @learner.knows_same_as(old @learner)
 
   option = @books.settle(ticket, List.filled(@books.balances.size, 0))
-  @learner.forget(option)
+  @learner.forget(option, ticket)
 }
 
 // Spends units that no offer accounts for, such as spoiled stock or use beyond a worst case. It

@@ -45,6 +45,8 @@ pub data Progress {
   largest_use: F64,
   // The most that one choice has used, of those that can still be made.
   peak_use: F64,
+  // The largest worst case of an option that can still be chosen, and has had an overdue ticket.
+  largest_hold: F64 = 0.0,
 }
 
 // Whether this raise more than doubled a supply that was down to its last few uses. The pressure
@@ -147,7 +149,11 @@ pub fn Pacer.limit_typical_use(edit self, most: F64) {
 
 // The typical use from now on. Recent ones are no guide where they're too large to happen again.
 fn Pacer.coming_use(self, progress: Progress) -> F64 {
-  min(@typical_use() else progress.largest_use, progress.peak_use)
+  typical = min(@typical_use() else progress.largest_use, progress.peak_use)
+
+  // An overdue ticket counts as a use of its worst case, and its report takes most of that back.
+  // Unless both steps are on one scale, they don't cancel, and the use drifts from the pace.
+  max(typical, progress.largest_hold)
 }
 
 // The claims are written in terms of these definitions, which are never compiled.

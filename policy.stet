@@ -3,7 +3,8 @@
 
 must only panic explicitly
 
-import ./ledger { Ledger, Units, fits }
+import ./backlog { Backlog }
+import ./ledger { Ledger, Ticket, Units, fits }
 import ./pacer { Pacer, Progress }
 import ./presence { Presence }
 import ./tally { Tally, doubt }
@@ -14,7 +15,11 @@ type Arm {
   // The same rewards, with each loss counted as zero.
   gains: Tally,
   uses: List<Tally>,
+  // The same uses, and a worst case for each overdue ticket. The reports alone would make it look
+  // free, if only the offers that use nothing are reported in time.
+  assumed_uses: List<Tally>,
   presence: Presence,
+  backlog: Backlog,
   pending: Size = 0,
   // The passes that could have been trials of it, while it looked like a loss.
   missed_trials: F64 = 0.0,
@@ -36,13 +41,23 @@ fn Arm.samples(self) -> F64 { F64(@reward.count) + F64(@pending) }
 
 fn Arm.is_a_loss(self) -> Bool { (@reward.mean() else 0.0) < 0.0 }
 
+fn Arm.count_overdue_tickets(edit self, worst_case: [Units]) {
+  require @uses.size == worst_case.size and @assumed_uses.size == worst_case.size
+
+  @backlog.start_round()
+  if not @backlog.has_had_overdue { return }
+  for resource, worst in worst_case {
+    @assumed_uses[resource] = @uses[resource].plus(@backlog.overdue(), F64(worst))
+  }
+}
+
 // How many of the rounds that are left the unspent supplies could cover, if it had them to itself.
 fn Arm.rounds_covered(self, ledger: Ledger, rounds_left: Int) -> F64 {
-  require @uses.size == ledger.balances.size
+  require @assumed_uses.size == ledger.balances.size
 
   var rounds = F64(rounds_left)
   for resource, balance in ledger.balances {
-    use = @uses[resource].mean() else 0.0
+    use = @assumed_uses[resource].mean() else 0.0
     if use > 0.0 {
       rounds = min(rounds, F64(balance.budget - balance.spent) / use)
     }
@@ -78,7 +93,9 @@ pub type Policy {
   // The rounds that could have taught something, which leaves out those that supplies ruled out.
   trials: F64 = 0.0,
 }
-  claim every arm in @arms { arm.uses.size == @pacers.size }
+  claim every arm in @arms {
+    arm.uses.size == @pacers.size and arm.assumed_uses.size == @pacers.size
+  }
   claim @budgets.size == @pacers.size
   claim @prices.size == @pacers.size and every price in @prices { price != F64.infinity() }
 
@@ -101,7 +118,9 @@ pub fn Policy.new(ledger: Ledger, largest_reward: F64) -> Policy {
     reward: Tally(),
     gains: Tally(),
     uses: ledger.balances.map(_ => Tally()),
+    assumed_uses: ledger.balances.map(_ => Tally()),
     presence: Presence(),
+    backlog: Backlog(),
   }
 
   Policy {
@@ -114,7 +133,7 @@ pub fn Policy.new(ledger: Ledger, largest_reward: F64) -> Policy {
 }
 
 // Plays one round, which `rounds_left` includes. `listed` says whether each option is available in
-// it. The caller has to reserve the option that's picked.
+// it. The caller has to reserve the option that's picked, under the ledger's next ticket.
 pub fn Policy.propose(edit self, ledger: Ledger, listed: [Bool], rounds_left: Int) -> Proposal {
   require @is_for(ledger) and listed.size == ledger.worst_cases.size
   claim @is_for(ledger)
@@ -142,6 +161,7 @@ pub fn Policy.propose(edit self, ledger: Ledger, listed: [Bool], rounds_left: In
 
   claim if not listed.has(true) { result.binding is none }
 
+  for option, edit arm in @arms { arm.count_overdue_tickets(ledger.worst_cases[option]) }
   leftovers = List.filled_by(@pacers.size, at => {
     F64(ledger.balances[at].budget - ledger.balances[at].spent) - @pending_use(ledger, at)
   })
@@ -199,6 +219,7 @@ pub fn Policy.propose(edit self, ledger: Ledger, listed: [Bool], rounds_left: In
   match pick {
     :option(option) => {
       @arms[option].pending += 1
+      @arms[option].backlog.note_offer(ledger.issued)
       @trials += 1.0
     }
     // If everything looks like a loss, doubt has to keep growing, or nothing would be tried again.
@@ -223,7 +244,7 @@ pub fn Policy.propose(edit self, ledger: Ledger, listed: [Bool], rounds_left: In
 }
 
 // Records the outcome of a pending pick.
-pub fn Policy.learn(edit self, option: Size, reward: F64, used: [Int]) {
+pub fn Policy.learn(edit self, option: Size, ticket: Ticket, reward: F64, used: [Int]) {
   require option < @arms.size and used.size == @pacers.size
   proved require @pending_picks(option) > 0
   claim @has_one_less_pending(old self, option)
@@ -231,21 +252,24 @@ pub fn Policy.learn(edit self, option: Size, reward: F64, used: [Int]) {
 
   edit arm = @arms[option]
   arm.pending -= 1
+  arm.backlog.note_report(ticket.number)
   arm.reward.add(reward)
   arm.gains.add(max(reward, 0.0))
   for resource, units in used {
     arm.uses[resource].add(F64(units))
+    arm.assumed_uses[resource].add(F64(units))
     @pacers[resource].note_use(F64(units))
   }
 }
 
 // Drops a pending pick that will have no outcome.
-pub fn Policy.forget(edit self, option: Size) {
+pub fn Policy.forget(edit self, option: Size, ticket: Ticket) {
   require option < @arms.size
   proved require @pending_picks(option) > 0
   claim @has_one_less_pending(old self, option) and @knows_same_as(old self)
 
   @arms[option].pending -= 1
+  @arms[option].backlog.remove(ticket.number)
 }
 
 pub fn Policy.estimates(self) -> List<Estimate?> {
@@ -305,10 +329,11 @@ fn Policy.progress(self, ledger: Ledger, resource: Size, scale: F64) -> Progress
 
   balance = ledger.balances[resource]
   var least_use = 1.0, largest_use = 1.0, peak_use = 1.0, smallest_mean = F64.infinity()
+  var largest_hold = 0.0
   for option, arm in @arms {
     worst = F64(ledger.worst_cases[option][resource])
     if worst == 0.0 { continue }
-    expected = arm.uses[resource].mean() else worst
+    expected = arm.assumed_uses[resource].mean() else worst
     if arm.samples() > 0.0 { smallest_mean = min(smallest_mean, expected) }
 
     // A use that won't happen again would make the others look too small to put a price on.
@@ -316,6 +341,7 @@ fn Policy.progress(self, ledger: Ledger, resource: Size, scale: F64) -> Progress
     if arm.samples() > 0.0 and arm.should_fit {
       largest_use = max(largest_use, expected)
       peak_use = max(peak_use, arm.uses[resource].peak)
+      if arm.backlog.has_had_overdue { largest_hold = max(largest_hold, worst) }
     }
 
     hoped = @optimistic_use(ledger, option, resource)
@@ -334,6 +360,7 @@ fn Policy.progress(self, ledger: Ledger, resource: Size, scale: F64) -> Progress
     least_use,
     largest_use,
     peak_use: max(peak_use, largest_use),
+    largest_hold,
   }
 }
 
@@ -346,7 +373,7 @@ fn Policy.headroom(self, ledger: Ledger, resource: Size, scale: F64) -> F64 {
   for option, arm in @arms {
     worst = F64(ledger.worst_cases[option][resource])
     if worst == 0.0 or not arm.is_in_play { continue }
-    use = arm.uses[resource].mean() else worst
+    use = arm.assumed_uses[resource].mean() else worst
     reports = F64(arm.reward.count)
     least = min(least, worst - use)
     spent += reports * use
@@ -365,7 +392,7 @@ fn Policy.headroom(self, ledger: Ledger, resource: Size, scale: F64) -> F64 {
   usual = weighted / spent
   var saved = 0.0
   for option, arm in @arms {
-    use = arm.uses[resource].mean() else 0.0
+    use = arm.assumed_uses[resource].mean() else 0.0
     if use == 0.0 or not arm.is_in_play { continue }
     spare = usual - (F64(ledger.worst_cases[option][resource]) - use)
     if spare <= saved { continue }
@@ -384,8 +411,10 @@ fn Policy.pending_use(self, ledger: Ledger, resource: Size) -> F64 {
   var use = 0.0
   for option, arm in @arms {
     if arm.pending == 0 { continue }
-    use += F64(arm.pending)
-      * (arm.uses[resource].mean() else F64(ledger.worst_cases[option][resource]))
+    worst = F64(ledger.worst_cases[option][resource])
+    usual = arm.assumed_uses[resource].mean() else worst
+    overdue = F64(arm.backlog.overdue())
+    use += overdue * worst + (F64(arm.pending) - overdue) * usual
   }
 
   use
@@ -407,7 +436,7 @@ fn Policy.optimistic_use(self, ledger: Ledger, option: Size, resource: Size) -> 
   require @is_for(ledger) and option < @arms.size and resource < @pacers.size
 
   arm = @arms[option]
-  arm.uses[resource].lower_bound(arm.optimism) else {
+  arm.assumed_uses[resource].lower_bound(arm.optimism) else {
     worst = F64(ledger.worst_cases[option][resource])
     min(worst, @pacers[resource].typical_use() else worst) / 2.0
   }

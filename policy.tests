@@ -2,12 +2,16 @@
 fn Policy.try_out(edit self, edit ledger: Ledger, option: Size, reward: F64, used: Int) {
   @arms[option].presence.note_round(true, true)
   @arms[option].pending += 1
-  @learn(ledger.settle(ledger.reserve(option), [used]), reward, [used])
+  ticket = ledger.reserve(option)
+  @learn(ledger.settle(ticket, [used]), ticket, reward, [used])
 }
 
 // What the pace of the next round is taken from.
 fn Policy.next_usable(edit self, ledger: Ledger) -> F64 {
-  if @propose(ledger, @arms.map(_ => true), 10).pick is :option(option) { @forget(option) }
+  if @propose(ledger, @arms.map(_ => true), 10).pick is :option(option) {
+    @forget(option, Ticket { number: ledger.issued })
+  }
+
   @progress(ledger, 0, @reward_scale()).usable
 }
 

@@ -17,7 +17,18 @@ pub fn Tally.new() -> Tally { Tally {} }
 pub fn Tally.add(edit self, value: F64) {
   claim @count == old @count + 1
 
-  @count += 1
+  @add_repeatedly(1, value)
+}
+
+// The tally as it would be with this many more observations of the value.
+pub fn Tally.plus(self, times: Size, value: F64) -> Tally {
+  var tally = self
+  if times > 0 { tally.add_repeatedly(times, value) }
+  tally
+}
+
+fn Tally.add_repeatedly(edit self, times: Size, value: F64) {
+  @count = @count.checked_add(times) else panic("a count is at most the number of rounds")
   if value == 0.0 { return }
   if value.abs() > @peak {
     shrink = @peak / value.abs()
@@ -27,13 +38,15 @@ pub fn Tally.add(edit self, value: F64) {
   }
 
   relative = value / @peak
-  @sum += relative
-  @sum_of_squares += relative * relative
+  @sum += F64(times) * relative
+  @sum_of_squares += F64(times) * relative * relative
 }
 
 pub fn Tally.mean(self) -> F64? {
   if @count == 0 { none } else { @sum / F64(@count) * @peak }
 }
+
+pub fn Tally.deviation(self) -> F64 { @variance().sqrt() * @peak }
 
 // The highest that the true mean could plausibly be, in multiples of `scale`, which stands for the
 // largest value that might turn up and is at least the peak. The weight comes from `doubt`.
@@ -51,13 +64,15 @@ pub fn Tally.lower_bound(self, weight: F64) -> F64? {
 }
 
 // The variance term of an empirical Bernstein bound, in multiples of the peak.
-fn Tally.sampling_error(self, weight: F64) -> F64 {
+fn Tally.sampling_error(self, weight: F64) -> F64 { (2.0 * @variance() * weight).sqrt() }
+
+// In multiples of the peak's square.
+fn Tally.variance(self) -> F64 {
   if @count == 0 { return 0.0 }
   mean = @sum / F64(@count)
 
   // Rounding can take a variance of zero just below it.
-  variance = max(@sum_of_squares / F64(@count) - mean * mean, 0.0)
-  (2.0 * variance * weight).sqrt()
+  max(@sum_of_squares / F64(@count) - mean * mean, 0.0)
 }
 
 // How much benefit of the doubt an option gets, when it has had `samples` of all the `trials`. It

@@ -17,6 +17,20 @@ test "the mean and the variance are the plain ones" (first: i8, rest: List<i8>) 
   tally = tally_of(values)
   expect tally.mean() is some(found) and (found - mean).abs() < 1e-9
   expect ((tally.sampling_error(0.5) * tally.peak).powi(2) - variance).abs() < 1e-6
+  expect (tally.deviation().powi(2) - variance).abs() < 1e-6
+}
+
+test "adding a value many times at once is like adding each" (
+  values: List<i8>,
+  times: u8,
+  value: i8,
+) {
+  before = values.map(earlier => F64(earlier))
+  at_once = tally_of(before).plus(times, F64(value))
+  singly = tally_of(before + List.filled(times, F64(value)))
+  expect at_once.count == singly.count and at_once.peak == singly.peak
+  expect (at_once.sum - singly.sum).abs() < 1e-9
+  expect (at_once.sum_of_squares - singly.sum_of_squares).abs() < 1e-9
 }
 
 test "the largest and smallest floats give finite bounds" {

@@ -87,6 +87,19 @@ test "supplies last, whichever outcomes are reported late or never" (
   expect run.offers[5..].chunks(3).all(blocks => blocks.sum() > 0)
 }
 
+test "supplies last when some tickets are only overdue for a moment" {
+  (usual, rare, period) = each((21, 24, 3), (0, 3, 3), (0, 3, 10), (0, 10, 10))
+  run = play(400, 4, (offer, _) => {
+    if offer % period == 0 {
+      Outcome { used: 1, delay: rare }
+    } else {
+      Outcome { used: 0, delay: usual }
+    }
+  })
+
+  expect run.used[1..].all(units => 28 <= units <= 50)
+}
+
 test "offers go on to the end if the reports stop coming" (
   worst_case: WorstCase,
   worst_cases: WorstCases,
