@@ -114,7 +114,7 @@ The proofs cover the books, and which options can be offered. That supplies last
 These proofs about the learner stop short of what you see:
 - For each option, the learner waits for exactly as many outcomes as there are pending tickets. An accepted report adds one to its own option's count of reports, and no other call changes any option's recorded rewards or uses. The figures that `estimates()` gives are only tested, and so is which tickets are overdue.
 - Of the listed options that fit, it picks the one with the highest score above zero, and the earliest of those that tie. The scores are only tested.
-- Each price comes from a *pressure*, which takes one step a round (pacer.stet). The step is up if the resource's use is ahead of its pace, and down if it's behind. It may stay put at a limit, or for a gap of under a billionth of what's left or of a typical use. The proof assumes figures in the range of real amounts. Working out the use, the pace and the upper limit is only tested, and so is that more pressure means a higher price.
+- Each price comes from a *pressure*, which takes one step a round (pacer.stet). The step is up if the resource's use is ahead of its pace, and down if it's behind. It may stay put at a limit, or for a gap of under a billionth of what's left or of a typical use. Units that pending tickets give back are left out, as far as they were taken while it was at its upper limit and so never raised it. The proof assumes figures in the range of real amounts. Working out the use, the pace, the upper limit and those units is only tested, and so is that more pressure means a higher price.
 - That proof doesn't mean that a resource that's going too fast always gets dearer. Its price starts again from zero after a raise that lets an option in or refills a nearly empty supply, however fast it was going. It also has no price while no option can use it again within the budgets. When those two happen is only tested.
 - No price is infinite. That none is negative or NaN is only tested.
 

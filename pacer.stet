@@ -29,6 +29,9 @@ pub type Pacer {
   spent: Units = 0,
   pending_use: F64 = 0.0,
   pace: F64 = 0.0,
+  // Use that came while the pressure was at its limit, and that overdue tickets may yet give back.
+  // Giving it back mustn't let out pressure that it never added.
+  uncounted: F64 = 0.0,
   recent_use: F64 = 0.0,
   recent_squared_use: F64 = 0.0,
 }
@@ -62,8 +65,8 @@ pub fn Pacer.new() -> Pacer { Pacer {} }
 pub fn Pacer.start_round(edit self, progress: Progress, rounds_left: Int) {
   spec was = old @pressure
   spec highest = highest_pressure(progress)
-  spec excess =
-    F64(progress.spent - old @spent) + (progress.pending_use - old @pending_use) - old @pace
+  spec use = F64(progress.spent - old @spent) + (progress.pending_use - old @pending_use)
+  spec excess = (if use < 0.0 { min(use + old @uncounted, 0.0) } else { use }) - old @pace
   spec typical = (old self).coming_use(progress)
   spec is_ordinary =
     is_in_range(excess, typical, progress.usable) and was.abs() <= 1000.0 and highest >= 0.0
@@ -86,7 +89,14 @@ pub fn Pacer.start_round(edit self, progress: Progress, rounds_left: Int) {
   claim identical(@price, price_at(@pressure, progress.largest_use))
 
   used = F64(progress.spent - @spent) + (progress.pending_use - @pending_use)
-  move = move_for(used - @pace, @coming_use(progress), progress.usable)
+  counted = if used < 0.0 { min(used + @uncounted, 0.0) } else { used }
+  move = move_for(counted - @pace, @coming_use(progress), progress.usable)
+  overflow = min(@pressure + move - highest_pressure(progress), move)
+  if progress.largest_hold > 0.0 and overflow > 0.0 {
+    @uncounted += (counted - @pace) * (overflow / move)
+  }
+
+  @uncounted = min(@uncounted + (used - counted), progress.pending_use)
   @pressure = max(min(@pressure + move, highest_pressure(progress)), lowest_pressure)
   @price = price_at(@pressure, progress.largest_use)
   @spent = progress.spent

@@ -100,6 +100,19 @@ test "supplies last when some tickets are only overdue for a moment" {
   expect run.used[1..].all(units => 28 <= units <= 50)
 }
 
+test "supplies last when the overdue tickets turn out to have used nothing" {
+  (refusal, sale) = each((27, 11), (100, 11), (300, 100))
+  run = play(200, 2, (offer, _) => {
+    if offer % 3 == 0 {
+      Outcome { used: 1, delay: sale }
+    } else {
+      Outcome { used: 0, delay: refusal }
+    }
+  })
+
+  expect run.used[..5].sum() <= 120 and run.used[5..].all(units => units >= 10)
+}
+
 test "offers go on to the end if the reports stop coming" (
   worst_case: WorstCase,
   worst_cases: WorstCases,
