@@ -42,3 +42,24 @@ test "an option that loses a little, and sometimes a lot, is dropped" {
 test "an option that gains on the whole is kept, though it began with a heavy loss" {
   expect play(1000, offer => if offer % 50 == 1 { -100.0 } else { 5.0 }).rewards.size >= 9000
 }
+
+type Loss = Int where 0 <= it <= 1000
+type Gap = Int where 0 <= it <= 60
+type Losses = List<(Gap, Loss)> where 1 <= it.size <= 5
+type Budget = Int where 0 <= it <= 10_000
+
+test "an option that never gains isn't offered again once its mean loss is plain" (
+  losses: Losses,
+  budget: Budget,
+) {
+  // Each loss comes after some offers that pay nothing, and then the series starts again.
+  series = losses.flat_map(((gap, loss)) => List.filled(gap, 0.0) + [-F64(loss)])
+  run = play(budget, offer => series[(offer - 1) % series.size])
+
+  // An option that loses as much as the other gains, every time, is tried about eight times.
+  var lost = 0.0
+  for offers, reward in run.rewards {
+    expect offers < 9 or lost < F64(offers)
+    lost -= reward
+  }
+}
