@@ -93,7 +93,12 @@ So report as soon as you know, and keep the worst cases close to the real use. W
 | for 100 rounds on, and 100 off | 73% |
 | only in the last 5,000 rounds | 60% |
 
-It assumes that an option's odds don't change over time. It learns by trying, so a budget that covers only a few uses of each option goes mostly on exploring. An option that only loses is still tried about eight times in 10,000 rounds, however much it loses, and more often if its losses are small beside the others' gains. One that pays a thousand times what the others do blurs their prices, and the choice among them. An option whose worst case is a large part of a budget can stop fitting before the end, if a smaller option pays well enough to be left the last units.
+**An option that has never gained is judged as if it had lost its mean every time.** It's tried about eight times in 10,000 rounds, however much it loses, or is dropped at its first loss if that comes later. It's tried more often if its mean loss is small beside the others' gains, or beside `largest_reward`. This rule has limits too:
+- Nothing is known of a loser until its first report, so until then it's offered like any untried option, without limit. One that has only paid zero isn't yet known to lose.
+- An option whose first gain would have come after it was dropped is missed.
+- A single gain ends the rule for that option. If it loses on the whole, but by rare and heavy losses, it can still be offered hundreds of times.
+
+It assumes that an option's odds don't change over time. It learns by trying, so a budget that covers only a few uses of each option goes mostly on exploring. One that pays a thousand times what the others do blurs their prices, and the choice among them. An option whose worst case is a large part of a budget can stop fitting before the end, if a smaller option pays well enough to be left the last units.
 
 ## What's proved
 The proofs cover the books, and which options can be offered. That supplies last and go to the best options, or that anything is offered at all, is only tested.
@@ -124,6 +129,8 @@ Besides those, tests alone cover the size and unit of a price, which resource is
 tests/worlds.tests plays simulated plans, mostly of 10,000 rounds, and compares them with the best steady mix of options for someone who knows the odds. It requires 95% of that reward or more, and 88% where the budget covers only one round in four. Its tests of late reports require less: with the demo's promotions, from 92% for a delay of 20 rounds to 60% for one of 3,000. It also draws smaller plans with heavy losses, early bad luck, one huge use or large worst cases.
 
 tests/late.tests plays plans in which some outcomes are reported later than others, or never, and draws their uses and delays.
+
+tests/losers.tests plays plans with an option whose losses vary, and draws series of losses.
 
 tests/lists.tests plays plans whose options come and go. With each of the demo's promotions open to half of the visitors, it requires 90% of the best reward. tests/comparing.tests checks, after generated series of calls, that the order of a list and its repeats make no difference, and that an option that's never listed changes no choice.
 

@@ -41,6 +41,12 @@ fn Arm.samples(self) -> F64 { F64(@reward.count) + F64(@pending) }
 
 fn Arm.is_a_loss(self) -> Bool { (@reward.mean() else 0.0) < 0.0 }
 
+// The rewards that it's judged by. If it has never gained, their spread comes from losses alone and
+// is no reason for hope, so it's taken to have lost its mean every time.
+fn Arm.assumed_rewards(self) -> Tally {
+  if @gains.peak > 0.0 { @reward } else { @reward.evened_out() }
+}
+
 fn Arm.count_overdue_tickets(edit self, worst_case: [Units]) {
   require @uses.size == worst_case.size and @assumed_uses.size == worst_case.size
 
@@ -68,12 +74,13 @@ fn Arm.rounds_covered(self, ledger: Ledger, rounds_left: Int) -> F64 {
 
 // The most that it could plausibly pay on average, in multiples of `scale`.
 fn Arm.hoped_reward(self, scale: F64) -> F64 {
-  peak = @reward.peak
-  if peak <= scale { return @reward.upper_bound(scale, @optimism) }
+  rewards = @assumed_rewards()
+  peak = rewards.peak
+  if peak <= scale { return rewards.upper_bound(scale, @optimism) }
 
   // It has lost more than the scale. That may have been bad luck, so it's doubted at its own size,
   // but it's no reason to hope for more than if the option had never lost at all.
-  min(@reward.upper_bound(peak, @optimism) * peak / scale, @gains.upper_bound(scale, @optimism))
+  min(rewards.upper_bound(peak, @optimism) * peak / scale, @gains.upper_bound(scale, @optimism))
 }
 
 // The means of an option's reports. `used` has one amount for each resource.
@@ -291,7 +298,8 @@ fn Policy.reward_scale(self) -> F64 {
   for arm in @arms {
     if not arm.presence.is_expected() { continue }
     gain = max(gain, arm.gains.peak)
-    if arm.reward.peak > 0.0 { least_peak = min(least_peak, arm.reward.peak) }
+    peak = arm.assumed_rewards().peak
+    if peak > 0.0 { least_peak = min(least_peak, peak) }
   }
 
   if gain > 0.0 { gain } else if least_peak.is_finite() { least_peak } else { 1.0 }

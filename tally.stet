@@ -27,7 +27,14 @@ pub fn Tally.plus(self, times: Size, value: F64) -> Tally {
   tally
 }
 
-fn Tally.add_repeatedly(edit self, times: Size, value: F64) {
+// The tally as it would be if every observation had been the mean.
+pub fn Tally.evened_out(self) -> Tally {
+  var tally = Tally()
+  if @mean() is some(mean) { tally.add_repeatedly(@count, mean) }
+  tally
+}
+
+fn Tally.add_repeatedly(edit self, times: Int, value: F64) {
   @count = @count.checked_add(times) else panic("a count is at most the number of rounds")
   if value == 0.0 { return }
   if value.abs() > @peak {

@@ -33,6 +33,11 @@ test "adding a value many times at once is like adding each" (
   expect (at_once.sum_of_squares - singly.sum_of_squares).abs() < 1e-9
 }
 
+test "evening out keeps the count and the mean, and leaves no spread" {
+  expect tally_of([0.0, -8.0, 0.0, 0.0]).evened_out() == tally_of([-2.0, -2.0, -2.0, -2.0])
+  expect Tally().evened_out() == Tally()
+}
+
 test "the largest and smallest floats give finite bounds" {
   most = F64.max_value()
   tally = tally_of([5e-324, most, most, -most, most])

@@ -39,6 +39,10 @@ test "an option that loses a little, and sometimes a lot, is dropped" {
   expect play(1000, offer => if offer % 5 == 0 { -100.0 } else { -1.0 }).total >= 500.0
 }
 
+test "an option whose losses vary is dropped, even if nothing else has ever paid" {
+  expect play(0, offer => if offer % 50 == 0 { -100.0 } else { 0.0 }).total == -100.0
+}
+
 test "an option that gains on the whole is kept, though it began with a heavy loss" {
   expect play(1000, offer => if offer % 50 == 1 { -100.0 } else { 5.0 }).rewards.size >= 9000
 }

@@ -424,7 +424,8 @@ test "the last units go to an option that needs less headroom, if it pays nearly
   expect run.reward > 0.97 * best and run.offers_between(3600, 4000) > 80
 }
 
-// These figures are from the version before lists. One changed answer would shift every later draw.
+// The first two rows are from the version before lists, and the last from the first that judged a
+// loser by its mean. One changed answer would shift every later draw.
 test "a program that gives no lists gets the answers and prices that it always did" {
   (world, offers, prices) = each<(World, List<Int>, List<F64>)>(
     (
@@ -439,8 +440,8 @@ test "a program that gives no lists gets the answers and prices that it always d
     ),
     (
       World { budgets: [10_000], arms: gloomy_huge_and_losing },
-      [205, 3551, 1, 39],
-      [0.5378798101045917],
+      [146, 3682, 1, 26],
+      [0.5224376083624961],
     ),
   )
 
