@@ -153,3 +153,44 @@ test "a resource still gets a price if a large raise is made and undone again an
   // The higher figure alone would allow 300.
   expect 150 <= run.spent() <= 300
 }
+
+// Plays the whole plan, and counts the option's offers in each block of 1,000 rounds. `revise` is
+// called before each round, with its number from 1.
+fn Run.play_blocks<E>(
+  edit self,
+  revise: fn(edit Bandit, Int) fails E,
+  option: Int = 0,
+) -> List<Int> {
+  var blocks = List.filled(10, 0)
+  for round in 1..=10_000 {
+    revise(edit @bandit, round)
+    blocks[(round - 1) / 1000] += @play(1, option)
+  }
+
+  blocks
+}
+
+// Through the last `rounds` of every `period`, a budget is cut to leave at most `spare` units.
+data Pause { period: Int, rounds: Int, resource: Int = 0, spare: Int = 0 }
+
+fn Pause.apply(self, edit shop: Bandit, round: Int, budget: Int) {
+  phase = (round - 1) % @period
+  if phase == 0 { shop.set_budget(@resource, budget) }
+  if phase == @period - @rounds {
+    shop.set_budget(@resource, min(shop.balances()[@resource].spent + @spare, budget))
+  }
+}
+
+test "a campaign that's paused by its budget for one round in a hundred keeps to its pace" {
+  var run = start([200])
+  pause = Pause { period: 100, rounds: 1 }
+  blocks = run.play_blocks((edit shop, round) => pause.apply(edit shop, round, 200))
+  expect blocks.all(offers => 15 <= offers <= 30) and run.spent() >= 190
+}
+
+test "a campaign that's paused by its budget for ten rounds in a hundred keeps to its pace" {
+  var run = start([1000])
+  pause = Pause { period: 100, rounds: 10 }
+  blocks = run.play_blocks((edit shop, round) => pause.apply(edit shop, round, 1000))
+  expect blocks.all(offers => 80 <= offers <= 130)
+}
