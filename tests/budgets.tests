@@ -194,3 +194,54 @@ test "a campaign that's paused by its budget for ten rounds in a hundred keeps t
   blocks = run.play_blocks((edit shop, round) => pause.apply(edit shop, round, 1000))
   expect blocks.all(offers => 80 <= offers <= 130)
 }
+
+type Uses = Int where 100 <= it <= 2000
+type Unit = Int where 1 <= it <= 100
+type Rounds = Int where 1 <= it <= 100
+
+test "pausing by a budget is like pausing by empty lists, even if it comes back a little higher" (
+  uses: Uses,
+  unit: Unit,
+  running: Rounds,
+  paused: Rounds,
+  creeps: Bool,
+) {
+  var by_budget = start([uses * unit], [Arm { units: [unit] }]), by_list = copy by_budget
+  pause = Pause { period: running + paused, rounds: paused }
+  for round in 1..=10_000 {
+    budget = uses * unit + if creeps { round / 1000 } else { 0 }
+    pause.apply(edit by_budget.bandit, round, budget)
+    _ = by_budget.play(1)
+    if (round - 1) % pause.period == 0 { by_list.bandit.set_budget(0, budget) }
+    if (round - 1) % pause.period < running {
+      _ = by_list.play(1)
+    } else {
+      _ = by_list.bandit.choose_among([])
+    }
+
+    if round % 1000 == 0 {
+      expect (by_budget.spent() - by_list.spent()).abs() <= (3 + uses / 50) * unit
+    }
+  }
+}
+
+// For some rounds, the budget leaves this many units at most, or is whole.
+data Spell { rounds: Rounds, spare: u8? }
+
+type Spells = List<Spell> where 1 <= it.size <= 6
+
+test "no series of cuts and raises gets ahead of the pace of the highest budget" (
+  budget: Uses,
+  spells: Spells,
+) {
+  var run = start([budget])
+  while run.bandit.rounds_left > 0 {
+    for spell in spells {
+      figure = if spell.spare is some(spare) { min(run.spent() + spare, budget) } else { budget }
+      run.bandit.set_budget(0, figure)
+      _ = run.play(min(spell.rounds, run.bandit.rounds_left))
+      played = 10_000 - run.bandit.rounds_left
+      expect run.spent() <= budget * played / 10_000 + budget / 10
+    }
+  }
+}
