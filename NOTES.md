@@ -41,8 +41,9 @@ None.
 - It doesn't spend ahead of the pace to make up for late reports.
 - A new budget is the total for the whole plan. Setting it uses no round, and works before the first and after the last. The balances and the plan show it at once, and prices and the pace follow from the next round.
 - A new budget is refused for a position that isn't in the plan, then for a negative figure, and then for one below the spent and reserved units. That refusal gives the least figure that would be accepted.
-- An option that was kept out for lack of a resource can be offered as soon as a raise makes it fit, even if the resource had run out. That resource's price starts again from zero, unless the option has never been listed. The option still has to be worth the other resources' prices, whose paces are followed even while nothing can use them.
-- A price also starts again from zero after a raise that more than doubles a supply of fewer than 10 uses. After any other change it carries on, and moves to suit the new pace.
+- A *refill* is a raise that makes an option fit that was kept out for lack of the resource, unless it has never been listed, or that more than doubles a supply of fewer than 10 uses. After any other change a price carries on, and moves to suit the new pace.
+- A price starts again from zero after a refill, if the units above the highest budget so far would make one by themselves. So an option can be offered as soon as those make it fit, even if the resource had run out. It still has to be worth the other resources' prices, whose paces are followed even while nothing can use them.
+- Any other refill gives back what a cut took, and forgives nothing. The price is as if the new budget had held since the first cut after the last raise, so a pause by a budget is like one by empty lists. If there was no such cut, the price carries on.
 - Two resources can't have the same name. Two options can, since an offer also gives its position.
 - A plan can have no rounds, resources or options, and an option can be too big ever to fit.
 - A ticket never expires. Its units stay reserved until it's reported or canceled.

@@ -50,6 +50,8 @@ shop.set_budget(1, shop.plan.resources[1].budget + 50)
 shop.set_budget(0, 40_000) catch BudgetTooLow(refusal) { shop.set_budget(0, refusal.least) }
 ```
 
+To pause a campaign, cut a budget to its spent and reserved units, and set it back later. That paces much like passing an empty list in those rounds.
+
 Amounts are whole units, listed in the order of the plan's resources. A reward is any finite number. `largest_reward` is optional and isn't a limit, but give it if the big rewards are rare, or the bandit may give up on an option before it has seen one. Keep it within about ten times the real rewards, since a far larger one keeps the bandit exploring. All options share one scale of reward, so cap freak rewards before you report them: one order at 100 times the usual size cut a shop from 96% of the best reward to 81%. demo/main.stet is a fuller program, with random outcomes and late reports.
 
 | Call | What it does |
@@ -120,7 +122,7 @@ These proofs about the learner stop short of what you see:
 - For each option, the learner waits for exactly as many outcomes as there are pending tickets. An accepted report adds one to its own option's count of reports, and no other call changes any option's recorded rewards or uses. The figures that `estimates()` gives are only tested, and so is which tickets are overdue.
 - Of the listed options that fit, it picks the one with the highest score above zero, and the earliest of those that tie. The scores are only tested.
 - Each price comes from a *pressure*, which takes one step a round (pacer.stet). The step is up if the resource's use is ahead of its pace, and down if it's behind. It may stay put at a limit, or for a gap of under a billionth of what's left or of a typical use. Units that pending tickets give back are left out, as far as they were taken while it was at its upper limit and so never raised it. The proof assumes figures in the range of real amounts. Working out the use, the pace, the upper limit and those units is only tested, and so is that more pressure means a higher price.
-- That proof doesn't mean that a resource that's going too fast always gets dearer. Its price starts again from zero after a raise that lets an option in or refills a nearly empty supply, however fast it was going. It also has no price while no option can use it again within the budgets. When those two happen is only tested.
+- That proof doesn't mean that a resource that's going too fast always gets dearer. A change of budget adjusts the pressure before the next step, which isn't proved. New units that let an option in or refill a nearly empty supply start it again, however fast the resource was going. A resource also has no price while no option can use it again within the budgets. When those happen is only tested.
 - No price is infinite. That none is negative or NaN is only tested.
 
 ## What's only tested
@@ -134,6 +136,6 @@ tests/losers.tests plays plans with an option whose losses vary, and draws serie
 
 tests/lists.tests plays plans whose options come and go. With each of the demo's promotions open to half of the visitors, it requires 90% of the best reward. tests/comparing.tests checks, after generated series of calls, that the order of a list and its repeats make no difference, and that an option that's never listed changes no choice.
 
-tests/budgets.tests plays plans whose budgets are raised, cut or run out and refilled, and counts the offers that follow.
+tests/budgets.tests plays plans whose budgets are raised, cut or run out and refilled, and counts the offers that follow. It draws pauses, and series of cuts and raises.
 
 tests/model.tests compares the books with a plain history, and tests/pricing.tests checks the prices and the resource that binds, both after generated series of calls. Those series, and the ones in tests/comparing.tests, change budgets too.

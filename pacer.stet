@@ -88,7 +88,14 @@ pub fn Pacer.start_round(edit self, progress: Progress, rounds_left: Int) {
 
   claim identical(@price, price_at(@pressure, progress.largest_use))
 
-  used = F64(progress.spent - @spent) + (progress.pending_use - @pending_use)
+  @step(progress)
+  @price = price_at(@pressure, progress.largest_use)
+  @pace = progress.usable / F64(rounds_left)
+}
+
+// Moves the pressure by the last round's use, and leaves nothing of that round to count again.
+fn Pacer.step(edit self, progress: Progress) {
+  used = @use_since(progress)
   counted = if used < 0.0 { min(used + @uncounted, 0.0) } else { used }
   move = move_for(counted - @pace, @coming_use(progress), progress.usable)
   overflow = min(@pressure + move - highest_pressure(progress), move)
@@ -97,11 +104,10 @@ pub fn Pacer.start_round(edit self, progress: Progress, rounds_left: Int) {
   }
 
   @uncounted = min(@uncounted + (used - counted), progress.pending_use)
-  @pressure = max(min(@pressure + move, highest_pressure(progress)), lowest_pressure)
-  @price = price_at(@pressure, progress.largest_use)
+  @pressure = within_limits(@pressure + move, progress)
   @spent = progress.spent
   @pending_use = progress.pending_use
-  @pace = progress.usable / F64(rounds_left)
+  @pace = 0.0
 }
 
 // Drops the pressure that's built up, and doesn't count the use so far against the coming round.
@@ -112,8 +118,34 @@ pub fn Pacer.restart(edit self, progress: Progress) {
   @pace = 0.0
 }
 
+// Carries the price over a change of budget. The last round is judged by the supply before any
+// `cut`, since the large steps of a small one would skew the pace each time.
+pub fn Pacer.carry_on(edit self, progress: Progress, cut: Units) {
+  @step(Progress { ..progress, usable: progress.usable + F64(cut) })
+}
+
+// Takes up where an earlier state left off, as if the present budget had held since then. `share`
+// is the part of the rounds that were left then that has gone by. A cut leaves so little to go by
+// that the steps taken under it are far too large to keep.
+pub fn Pacer.resume(edit self, earlier: Pacer, progress: Progress, share: F64) {
+  used = earlier.use_since(progress)
+  excess = used - share * (used + progress.usable)
+
+  // The excess came in many typical uses, and not in a single large one.
+  typical = @coming_use(progress)
+  move = excess / typical * move_for(typical, typical, progress.usable)
+  @restart(progress)
+  @pressure = within_limits(earlier.pressure + move, progress)
+  @uncounted = earlier.uncounted
+}
+
 // Leaves this round without a price. The pressure stays.
 pub fn Pacer.waive_price(edit self) { @price = 0.0 }
+
+// What has been used since this pacer's last round began.
+fn Pacer.use_since(self, progress: Progress) -> F64 {
+  F64(progress.spent - @spent) + (progress.pending_use - @pending_use)
+}
 
 // This is the usual step of multiplicative weights, one over the root of the number of uses left.
 fn move_for(excess: F64, typical: F64, usable: F64) -> F64 {
@@ -128,6 +160,10 @@ fn move_for(excess: F64, typical: F64, usable: F64) -> F64 {
   // An excess above the typical use counts as one large use, which keeps the move within the gain.
   size = max(typical, excess.abs())
   gain * excess / (size * max(usable, size)).sqrt()
+}
+
+fn within_limits(pressure: F64, progress: Progress) -> F64 {
+  max(min(pressure, highest_pressure(progress)), lowest_pressure)
 }
 
 // Pressure beyond what stops even the least use would only delay the price's coming down.

@@ -7,6 +7,7 @@ import ./backlog { Backlog }
 import ./ledger { Ledger, Ticket, Units, fits }
 import ./pacer { Pacer, Progress }
 import ./presence { Presence }
+import ./revisions { Revisions }
 import ./tally { Tally, doubt }
 
 // What's known about one option.
@@ -89,8 +90,7 @@ pub data Estimate { reports: Int, reward: F64, used: List<F64> }
 pub type Policy {
   arms: List<Arm>,
   pacers: List<Pacer>,
-  // Each resource's budget, as of the last round.
-  budgets: List<Units>,
+  revisions: List<Revisions>,
   largest_reward: F64,
   // What a unit of each resource has to earn, as of the last round.
   pub readonly prices: List<F64>,
@@ -103,7 +103,7 @@ pub type Policy {
   claim every arm in @arms {
     arm.uses.size == @pacers.size and arm.assumed_uses.size == @pacers.size
   }
-  claim @budgets.size == @pacers.size
+  claim @revisions.size == @pacers.size
   claim @prices.size == @pacers.size and every price in @prices { price != F64.infinity() }
 
 pub type Pass =
@@ -133,7 +133,7 @@ pub fn Policy.new(ledger: Ledger, largest_reward: F64) -> Policy {
   Policy {
     arms: ledger.worst_cases.map(_ => untried),
     pacers: ledger.balances.map(_ => Pacer()),
-    budgets: ledger.balances.map(balance => balance.budget),
+    revisions: ledger.balances.map(balance => Revisions(balance.budget)),
     largest_reward,
     prices: ledger.balances.map(_ => 0.0),
   }
@@ -189,10 +189,8 @@ pub fn Policy.propose(edit self, ledger: Ledger, listed: [Bool], rounds_left: In
   has_dropouts = @arms.any(arm => arm.reward.count > 0 and not arm.presence.is_expected())
   for resource in 0..@pacers.size {
     progress = @progress(ledger, resource, scale)
-    raise = ledger.balances[resource].budget - @budgets[resource]
-    @budgets[resource] = ledger.balances[resource].budget
-    if raise > 0 and (@lets_one_in(ledger, resource, raise) or progress.was_refilled_by(raise)) {
-      @pacers[resource].restart(progress)
+    if ledger.balances[resource].budget != @revisions[resource].budget {
+      @follow_budget(ledger, resource, progress, rounds_left)
     }
 
     // Untried options are judged by the recent uses, so a dropout's would put off their trials.
@@ -315,6 +313,50 @@ fn Policy.has_use_for(self, ledger: Ledger, resource: Size) -> Bool {
   }
 
   false
+}
+
+// Adjusts a resource's price, in the first round after a budget has changed.
+fn Policy.follow_budget(
+  edit self,
+  ledger: Ledger,
+  resource: Size,
+  progress: Progress,
+  rounds_left: Int,
+) {
+  require @is_for(ledger) and resource < @pacers.size
+  claim @is_for(ledger) and identical(@arms, old @arms)
+
+  budget = ledger.balances[resource].budget
+  raise = budget - @revisions[resource].budget
+  if @is_refill(ledger, resource, progress, raise) {
+    @reopen(ledger, resource, progress, rounds_left)
+  } else {
+    @pacers[resource].carry_on(progress, cut: max(-raise, 0))
+  }
+
+  @revisions[resource].note_budget(budget, @pacers[resource], rounds_left)
+}
+
+// Sets a resource's price after a refill.
+fn Policy.reopen(edit self, ledger: Ledger, resource: Size, progress: Progress, rounds_left: Int) {
+  require @is_for(ledger) and resource < @pacers.size
+  claim @is_for(ledger) and identical(@arms, old @arms)
+
+  // Only new units earn a fresh start. If those that a cut took did too, every pause would forgive
+  // some use that's ahead of the pace.
+  new_units = ledger.balances[resource].budget - @revisions[resource].highest
+  if @is_refill(ledger, resource, progress, new_units) {
+    @pacers[resource].restart(progress)
+  } else if @revisions[resource].cut is some(cut) {
+    @pacers[resource].resume(cut.pacer, progress, 1.0 - F64(rounds_left) / F64(cut.rounds_left))
+  }
+}
+
+// Whether a raise of this size changed the supply too much for its price to carry on.
+fn Policy.is_refill(self, ledger: Ledger, resource: Size, progress: Progress, raise: Int) -> Bool {
+  require @is_for(ledger) and resource < @pacers.size
+
+  raise > 0 and (@lets_one_in(ledger, resource, raise) or progress.was_refilled_by(raise))
 }
 
 // Whether this raise made enough of the resource for an option that lacked it. One that has never

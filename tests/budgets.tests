@@ -225,6 +225,13 @@ test "pausing by a budget is like pausing by empty lists, even if it comes back 
   }
 }
 
+test "a budget lasts though it's cut to a few units in every other round" {
+  var run = start([105])
+  pause = Pause { period: 2, rounds: 1, spare: 10 }
+  blocks = run.play_blocks((edit shop, round) => pause.apply(edit shop, round, 105))
+  expect blocks[5..].sum() >= 50
+}
+
 // For some rounds, the budget leaves this many units at most, or is whole.
 data Spell { rounds: Rounds, spare: u8? }
 

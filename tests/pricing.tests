@@ -155,3 +155,9 @@ test "how much was spent long ago makes no difference to the choices or the pric
   )
   expect small == large
 }
+
+test "what was spent just before a cut makes no difference once the budget is raised again" {
+  steps: List<Step> = [:leave(0, 2), :wait, :wait, :wait, :wait, :wait, :leave(0, 179)]
+  history = History { budgets: (22, 0), worst_cases: [(2, 0)], steps, spare_rounds: 2 }
+  expect history.play((_, _) => {}, 512).prices() == history.play((_, _) => {}, 1024).prices()
+}
