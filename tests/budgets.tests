@@ -252,3 +252,21 @@ test "no series of cuts and raises gets ahead of the pace of the highest budget"
     }
   }
 }
+
+type Ample = Int where 1000 <= it <= 4000
+
+test "a resource lasts, and goes to the thrifty option, while another's budget is paused" (
+  budget: Ample,
+  running: Rounds,
+  paused: Rounds,
+  stops_both: Bool,
+) {
+  thrifty = Arm { units: [1, Int(stops_both)] }
+  var run = start([budget, 100_000], [thrifty, Arm { prize: 2.0, units: [100, 1] }])
+  rounds = min(paused, running)
+  pause = Pause { period: running + rounds, rounds, resource: 1 }
+  blocks = run.play_blocks((edit shop, round) => pause.apply(edit shop, round, 100_000))
+
+  // The other option's trials take 100 units each, early or late.
+  expect blocks.sum() >= budget * 6 / 10 and blocks[5..].sum() >= blocks.sum() / 3
+}
