@@ -29,7 +29,7 @@ None.
 - An option that's never listed, or is no longer expected, doesn't spoil the choice among the others or hold supplies back from them. Through a long absence, the options that are there keep to the pace.
 - The pace is what remains, shared evenly among all the rounds that are left, whatever they list. Units that a worst case needs as headroom are left out, so a budget can end with about one worst case unspent for each pending offer. The headroom is that of the options that the resource has gone to, of those that are expected, may yet fit and whose mean reward isn't a loss. It's less if one that needs less could use the last units, by as many as it could get through, being listed as often as it has been, and as far as it pays as well for them.
 - Pacing is by price, so use can run a little ahead of the pace or behind it. Only the budgets are hard limits.
-- A price is a share of the best reward that an expected option offers, spread over the largest usual use that there's still room for, so it can also move when those estimates do. In a round with no reward to hope for, it still follows the pace, and is measured against the last reward that there was.
+- A price is a share of the best reward that an expected option offers, spread over the largest usual use that there's still room for, so it can also move when those estimates do. It doesn't jump when a change of budget makes or takes away room for a larger use, unless that's a refill of its own resource. In a round with no reward to hope for, it still follows the pace, and is measured against the last reward that there was.
 - A resource has no price while every option that needs it can't fit again without a larger budget. One that's only left out may return, so it still counts.
 - A pass is worth zero, so an option that keeps losing is dropped, and only tried again now and then, ever more rarely. Those trials don't wait on other options' supplies, and each can lose again.
 - Options are explored in the hope of the largest gain that's been foretold, or seen from an expected option. They all share that one scale. One option's losses don't make it explore the others more.

@@ -29,6 +29,8 @@ pub type Pacer {
   spent: Units = 0,
   pending_use: F64 = 0.0,
   pace: F64 = 0.0,
+  // The use that the price is spread over, once any has been reported.
+  scale: F64? = none,
   // Use that came while the pressure was at its limit, and that overdue tickets may yet give back.
   // Giving it back mustn't let out pressure that it never added.
   uncounted: F64 = 0.0,
@@ -91,6 +93,7 @@ pub fn Pacer.start_round(edit self, progress: Progress, rounds_left: Int) {
   @step(progress)
   @price = price_at(@pressure, progress.largest_use)
   @pace = progress.usable / F64(rounds_left)
+  @scale = if @recent_use > 0.0 { progress.largest_use } else { none }
 }
 
 // Moves the pressure by the last round's use, and leaves nothing of that round to count again.
@@ -119,9 +122,13 @@ pub fn Pacer.restart(edit self, progress: Progress) {
 }
 
 // Carries the price over a change of budget. The last round is judged by the supply before any
-// `cut`, since the large steps of a small one would skew the pace each time.
+// `cut`, and on the larger scale, since the large steps of a small one would skew the pace each
+// time.
 pub fn Pacer.carry_on(edit self, progress: Progress, cut: Units) {
-  @step(Progress { ..progress, usable: progress.usable + F64(cut) })
+  largest_use = max(@scale else 0.0, progress.largest_use)
+  @rescale(largest_use)
+  @step(Progress { ..progress, usable: progress.usable + F64(cut), largest_use })
+  @rescale(progress.largest_use)
 }
 
 // Takes up where an earlier state left off, as if the present budget had held since then. `share`
@@ -135,12 +142,26 @@ pub fn Pacer.resume(edit self, earlier: Pacer, progress: Progress, share: F64) {
   typical = @coming_use(progress)
   move = excess / typical * move_for(typical, typical, progress.usable)
   @restart(progress)
-  @pressure = within_limits(earlier.pressure + move, progress)
+  @pressure = earlier.pressure
+  @scale = earlier.scale
   @uncounted = earlier.uncounted
+  @rescale(progress.largest_use)
+  @pressure = within_limits(@pressure + move, progress)
 }
 
 // Leaves this round without a price. The pressure stays.
 pub fn Pacer.waive_price(edit self) { @price = 0.0 }
+
+// Spreads the same price over this use. A change of budget may let a larger option in or shut one
+// out, which is no reason for a new price.
+fn Pacer.rescale(edit self, largest_use: F64) {
+  scale = @scale else return
+  if @pressure > 0.0 and scale != largest_use {
+    @pressure = pressure_for(price_at(@pressure, scale), largest_use)
+  }
+
+  @scale = largest_use
+}
 
 // What has been used since this pacer's last round began.
 fn Pacer.use_since(self, progress: Progress) -> F64 {
@@ -172,6 +193,8 @@ fn highest_pressure(progress: Progress) -> F64 {
 }
 
 fn price_at(pressure: F64, largest_use: F64) -> F64 { max(pressure, 0.0).expm1() / largest_use }
+
+fn pressure_for(price: F64, largest_use: F64) -> F64 { (price * largest_use).log1p() }
 
 pub fn Pacer.note_use(edit self, units: F64) {
   if units == 0.0 { return }

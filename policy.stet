@@ -186,12 +186,11 @@ pub fn Policy.propose(edit self, ledger: Ledger, listed: [Bool], rounds_left: In
   }
 
   scale = @reward_scale()
+  is_revised = @has_new_budget(ledger)
   has_dropouts = @arms.any(arm => arm.reward.count > 0 and not arm.presence.is_expected())
   for resource in 0..@pacers.size {
     progress = @progress(ledger, resource, scale)
-    if ledger.balances[resource].budget != @revisions[resource].budget {
-      @follow_budget(ledger, resource, progress, rounds_left)
-    }
+    if is_revised { @follow_budget(ledger, resource, progress, rounds_left) }
 
     // Untried options are judged by the recent uses, so a dropout's would put off their trials.
     if has_dropouts { @pacers[resource].limit_typical_use(progress.peak_use) }
@@ -315,7 +314,29 @@ fn Policy.has_use_for(self, ledger: Ledger, resource: Size) -> Bool {
   false
 }
 
-// Adjusts a resource's price, in the first round after a budget has changed.
+// Whether no expected option that needs the resource can fit again without a larger budget.
+fn Policy.is_idle(self, ledger: Ledger, resource: Size) -> Bool {
+  require @is_for(ledger) and resource < @pacers.size
+
+  for option, arm in @arms {
+    if not arm.presence.is_expected() { continue }
+    if arm.may_yet_fit and ledger.worst_cases[option][resource] > 0 { return false }
+  }
+
+  true
+}
+
+fn Policy.has_new_budget(self, ledger: Ledger) -> Bool {
+  require @is_for(ledger)
+
+  for resource, balance in ledger.balances {
+    if balance.budget != @revisions[resource].budget { return true }
+  }
+
+  false
+}
+
+// Adjusts a resource's price, in the first round after its own budget or another's has changed.
 fn Policy.follow_budget(
   edit self,
   ledger: Ledger,
@@ -378,6 +399,7 @@ fn Policy.progress(self, ledger: Ledger, resource: Size, scale: F64) -> Progress
   require @is_for(ledger) and resource < @pacers.size
 
   balance = ledger.balances[resource]
+  is_idle = @is_idle(ledger, resource)
   var least_use = 1.0, largest_use = 1.0, peak_use = 1.0, smallest_mean = F64.infinity()
   var largest_hold = 0.0
   for option, arm in @arms {
@@ -388,7 +410,10 @@ fn Policy.progress(self, ledger: Ledger, resource: Size, scale: F64) -> Progress
 
     // A use that won't happen again would make the others look too small to put a price on.
     if not arm.presence.is_expected() { continue }
-    if arm.samples() > 0.0 and arm.should_fit {
+
+    // While other resources keep every option out, the scale waits as it is for a raise of theirs.
+    has_room = if is_idle { worst <= F64(balance.remaining) } else { arm.should_fit }
+    if arm.samples() > 0.0 and has_room {
       largest_use = max(largest_use, expected)
       peak_use = max(peak_use, arm.uses[resource].peak)
       if arm.backlog.has_had_overdue { largest_hold = max(largest_hold, worst) }

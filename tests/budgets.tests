@@ -270,3 +270,12 @@ test "a resource lasts, and goes to the thrifty option, while another's budget i
   // The other option's trials take 100 units each, early or late.
   expect blocks.sum() >= budget * 6 / 10 and blocks[5..].sum() >= blocks.sum() / 3
 }
+
+test "a small raise just after the first use doesn't hold offers back, whatever the unit" {
+  unit = each(1, 14, 1_000_000_000)
+  var run = start([1010 * unit], [Arm { units: [unit] }])
+  run.bandit.write_off([each(0, 10) * unit])
+  _ = run.play(1)
+  run.bandit.set_budget(0, 1011 * unit)
+  expect 90 <= run.play(1000) <= 120
+}
