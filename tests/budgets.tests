@@ -279,3 +279,24 @@ test "a small raise just after the first use doesn't hold offers back, whatever 
   run.bandit.set_budget(0, 1011 * unit)
   expect 90 <= run.play(1000) <= 120
 }
+
+// One option pays 1 for 1 unit, and the other pays `prize` for `units`. The budget starts with one
+// delivery, and gets another after every `period` rounds. Returns each option's offers.
+fn deliver(delivery: Int, period: Int, prize: F64, units: Int = 100) -> List<Int> {
+  var run = start([delivery], [Arm { units: [1] }, Arm { prize, units: [units] }])
+  _ = run.play_blocks((edit shop, round) => shop.set_budget(0, delivery * round.ceil_div(period)))
+  run.bandit.estimates().map(estimate => estimate?.reports else 0)
+}
+
+test "deliveries go to the option that pays far more for them" {
+  offers = deliver(100, 200, 2.0)
+  expect offers[1] <= 8 and offers[0] + 2 * offers[1] >= 3500
+
+  rarer = deliver(150, 500, 2.0)
+  expect rarer[0] + 2 * rarer[1] >= 2200
+}
+
+test "deliveries go to an option that takes each one whole, if that's the better use of them" {
+  offers = deliver(100, 200, 300.0)
+  expect offers[0] + 300 * offers[1] >= 12_000
+}
