@@ -300,3 +300,35 @@ test "deliveries go to an option that takes each one whole, if that's the better
   offers = deliver(100, 200, 300.0)
   expect offers[0] + 300 * offers[1] >= 12_000
 }
+
+type Bulk = Int where 20 <= it <= 200
+type Deliveries = Int where 10 <= it <= 500
+type Share = Int where -10 <= it <= 10
+
+test "a poor option gets little more of a budget that comes in parts than of one that's whole" (
+  total: Ample,
+  deliveries: Deliveries,
+  units: Bulk,
+  percent: Share,
+) {
+  // For each unit, it pays this percentage of what the other does.
+  prize = F64(units * percent) / 100.0
+  delivery = total / deliveries
+  in_parts = deliver(delivery, (10_000).ceil_div(deliveries), prize, units)
+  whole = deliver(delivery * deliveries, 10_000, prize, units)
+  expect in_parts[1] * units <= whole[1] * units + total / 5
+  expect in_parts[0] >= whole[0] - total / 4
+}
+
+test "a poor option doesn't get the units that each pause gives back" (
+  budget: Ample,
+  running: Rounds,
+  paused: Rounds,
+  spare: u8,
+) {
+  var run = start([budget], [Arm { units: [1] }, Arm { prize: 2.0, units: [100] }])
+  rounds = min(paused, running / 4 + 1)
+  pause = Pause { period: running + 1 + rounds, rounds, spare }
+  blocks = run.play_blocks((edit shop, round) => pause.apply(edit shop, round, budget), option: 1)
+  expect blocks.sum() <= 8
+}
