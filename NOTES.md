@@ -35,15 +35,16 @@ None.
 - Options are explored in the hope of the largest gain that's been foretold, or seen from an expected option. They all share that one scale. One option's losses don't make it explore the others more.
 - A tie between options goes to the one that's earlier in the plan.
 - Use above a worst case is refused, and its reservation stays, since the excess may have been promised to another pending choice. The excess can be written off.
-- A write-off moves a price like any other use, even for a resource that can't run out. A raise that starts a price again from zero forgives all use up to the next round, write-offs included.
+- A write-off moves a price like any other use, even for a resource that can't run out. A raise that starts a price again forgives all use up to the next round, write-offs included.
 - An overdue ticket's worst case counts toward the pace, and toward what its option is thought to cost. It doesn't show in `estimates()`. A ticket stays overdue until it's settled, and a cancel says nothing about how long reports take.
 - Once an option has had an overdue ticket, its resources' prices move in steps that suit its worst case, so they move more slowly if that's loose.
 - It doesn't spend ahead of the pace to make up for late reports.
 - A new budget is the total for the whole plan. Setting it uses no round, and works before the first and after the last. The balances and the plan show it at once, and prices and the pace follow from the next round.
 - A new budget is refused for a position that isn't in the plan, then for a negative figure, and then for one below the spent and reserved units. That refusal gives the least figure that would be accepted.
 - A *refill* is a raise that makes an option fit that was kept out for lack of the resource, unless it has never been listed, or that more than doubles a supply of fewer than 10 uses. After any other change a price carries on, and moves to suit the new pace.
-- A price starts again from zero after a refill, if the units above the highest budget so far would make one by themselves. So an option can be offered as soon as those make it fit, even if the resource had run out. It still has to be worth the other resources' prices, whose paces are followed even while nothing can use them.
+- A price starts again after a refill, from zero or from the least price below, if the units above the highest budget so far would make one by themselves. So an option can be offered as soon as those make it fit, even if the resource had run out. It still has to be worth the other resources' prices, whose paces are followed even while nothing can use them.
 - Any other refill gives back what a cut took, and forgives nothing. The price is as if the new budget had held since the first cut after the last raise, so a pause by a budget is like one by empty lists. If there was no such cut, the price carries on.
+- After any refill, a unit costs at least what the best option pays for one, of those that could use all that's left, if another expected option pays less than half of that. So the poorer one isn't offered just because it fits again, except as a trial. Pay goes by the means so far, less the best mean of an option that needs none of the resource.
 - Two resources can't have the same name. Two options can, since an offer also gives its position.
 - A plan can have no rounds, resources or options, and an option can be too big ever to fit.
 - A ticket never expires. Its units stay reserved until it's reported or canceled.

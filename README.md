@@ -50,7 +50,7 @@ shop.set_budget(1, shop.plan.resources[1].budget + 50)
 shop.set_budget(0, 40_000) catch BudgetTooLow(refusal) { shop.set_budget(0, refusal.least) }
 ```
 
-To pause a campaign, cut a budget to its spent and reserved units, and set it back later. That paces much like passing an empty list in those rounds.
+A delivery is kept from an option that's known to pay less than half as much for it as one that could use it all, apart from a few trials. The pace doesn't count on deliveries that are still to come, so most of the units go late in the plan. To pause a campaign, cut a budget to its spent and reserved units, and set it back later. That paces much like passing an empty list in those rounds.
 
 Amounts are whole units, listed in the order of the plan's resources. A reward is any finite number. `largest_reward` is optional and isn't a limit, but give it if the big rewards are rare, or the bandit may give up on an option before it has seen one. Keep it within about ten times the real rewards, since a far larger one keeps the bandit exploring. All options share one scale of reward, so cap freak rewards before you report them: one order at 100 times the usual size cut a shop from 96% of the best reward to 81%. demo/main.stet is a fuller program, with random outcomes and late reports.
 
@@ -136,6 +136,6 @@ tests/losers.tests plays plans with an option whose losses vary, and draws serie
 
 tests/lists.tests plays plans whose options come and go. With each of the demo's promotions open to half of the visitors, it requires 90% of the best reward. tests/comparing.tests checks, after generated series of calls, that the order of a list and its repeats make no difference, and that an option that's never listed changes no choice.
 
-tests/budgets.tests plays plans whose budgets are raised, cut or run out and refilled, and counts the offers that follow. It draws pauses, and series of cuts and raises.
+tests/budgets.tests plays plans whose budgets are raised, cut or run out and refilled, and counts the offers that follow. It draws pauses, series of cuts and raises, and deliveries beside a poor option.
 
 tests/model.tests compares the books with a plain history, and tests/pricing.tests checks the prices and the resource that binds, both after generated series of calls. Those series, and the ones in tests/comparing.tests, change budgets too.

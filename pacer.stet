@@ -149,6 +149,12 @@ pub fn Pacer.resume(edit self, earlier: Pacer, progress: Progress, share: F64) {
   @pressure = within_limits(@pressure + move, progress)
 }
 
+pub fn Pacer.raise_price_to(edit self, least: F64, progress: Progress) {
+  if least > 0.0 {
+    @pressure = max(@pressure, pressure_for(least, progress.largest_use))
+  }
+}
+
 // Leaves this round without a price. The pressure stays.
 pub fn Pacer.waive_price(edit self) { @price = 0.0 }
 

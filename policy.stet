@@ -10,6 +10,9 @@ import ./presence { Presence }
 import ./revisions { Revisions }
 import ./tally { Tally, doubt }
 
+// An option pays far less than another if it pays under this share as much for a unit.
+const far_less = 0.5
+
 // What's known about one option.
 type Arm {
   reward: Tally,
@@ -186,6 +189,19 @@ pub fn Policy.propose(edit self, ledger: Ledger, listed: [Bool], rounds_left: In
   }
 
   scale = @reward_scale()
+  rewards = @arms.map(arm => arm.hoped_reward(scale))
+
+  // If prices went by this round's list, a unit would be cheap whenever the good options are
+  // missing.
+  expected = @arms.map(arm => arm.presence.is_expected())
+  top_reward = if best_that_fits(rewards, expected, ledger) is :option(option) {
+    rewards[option]
+  } else {
+    0.0
+  }
+
+  if top_reward > 0.0 { @last_top_reward = top_reward }
+
   is_revised = @has_new_budget(ledger)
   has_dropouts = @arms.any(arm => arm.reward.count > 0 and not arm.presence.is_expected())
   for resource in 0..@pacers.size {
@@ -199,19 +215,6 @@ pub fn Policy.propose(edit self, ledger: Ledger, listed: [Bool], rounds_left: In
     // Its pace is still followed, since a raise of any budget may bring it back into use.
     if not @has_use_for(ledger, resource) { @pacers[resource].waive_price() }
   }
-
-  rewards = @arms.map(arm => arm.hoped_reward(scale))
-
-  // If prices went by this round's list, a unit would be cheap whenever the good options are
-  // missing.
-  expected = @arms.map(arm => arm.presence.is_expected())
-  top_reward = if best_that_fits(rewards, expected, ledger) is :option(option) {
-    rewards[option]
-  } else {
-    0.0
-  }
-
-  if top_reward > 0.0 { @last_top_reward = top_reward }
 
   // Rewards can be so large that a price would overflow. Picks only use the pacers' own prices.
   @prices = @pacers.map(pacer => min(pacer.price * @last_top_reward * scale, F64.max_value()))
@@ -371,6 +374,36 @@ fn Policy.reopen(edit self, ledger: Ledger, resource: Size, progress: Progress, 
   } else if @revisions[resource].cut is some(cut) {
     @pacers[resource].resume(cut.pacer, progress, 1.0 - F64(rounds_left) / F64(cut.rounds_left))
   }
+
+  if @last_top_reward > 0.0 {
+    least = @opening_price(ledger, resource, progress.usable) / @last_top_reward
+    @pacers[resource].raise_price_to(least, progress)
+  }
+}
+
+// The least that a unit should cost after a refill, in multiples of the scale. That's nothing,
+// unless a cheap start would let one option take units that are worth far more to another, which
+// could use them all. Then it's what that one pays for a unit, beyond what can be had without any.
+fn Policy.opening_price(self, ledger: Ledger, resource: Size, usable: F64) -> F64 {
+  require @is_for(ledger) and resource < @pacers.size
+
+  scale = @reward_scale()
+  var free_reward = 0.0
+  for option, arm in @arms {
+    if not arm.is_in_play or ledger.worst_cases[option][resource] > 0 { continue }
+    free_reward = max(free_reward, (arm.reward.mean() else 0.0) / scale)
+  }
+
+  var best = 0.0, poorest = F64.infinity()
+  for arm in @arms {
+    use = arm.assumed_uses[resource].mean() else 0.0
+    if use == 0.0 or not arm.presence.is_expected() or not arm.may_yet_fit { continue }
+    pay = ((arm.reward.mean() else 0.0) / scale - free_reward) / use
+    poorest = min(poorest, pay)
+    if min(arm.affordable_rounds, arm.listed_rounds) >= usable / use { best = max(best, pay) }
+  }
+
+  if poorest < far_less * best { best } else { 0.0 }
 }
 
 // Whether a raise of this size changed the supply too much for its price to carry on.
