@@ -34,6 +34,8 @@ pub type Pacer {
   // Use that came while the pressure was at its limit, and that overdue tickets may yet give back.
   // Giving it back mustn't let out pressure that it never added.
   uncounted: F64 = 0.0,
+  // The use that has been reported since the last step, which leaves out write-offs.
+  reported: F64 = 0.0,
   recent_use: F64 = 0.0,
   recent_squared_use: F64 = 0.0,
 }
@@ -68,7 +70,8 @@ pub fn Pacer.start_round(edit self, progress: Progress, rounds_left: Int) {
   spec was = old @pressure
   spec highest = highest_pressure(progress)
   spec use = F64(progress.spent - old @spent) + (progress.pending_use - old @pending_use)
-  spec excess = (if use < 0.0 { min(use + old @uncounted, 0.0) } else { use }) - old @pace
+  spec given_back = max(old @pending_use - progress.pending_use - old @reported, 0.0)
+  spec excess = use + min(given_back, old @uncounted) - old @pace
   spec typical = (old self).coming_use(progress)
   spec is_ordinary =
     is_in_range(excess, typical, progress.usable) and was.abs() <= 1000.0 and highest >= 0.0
@@ -98,27 +101,29 @@ pub fn Pacer.start_round(edit self, progress: Progress, rounds_left: Int) {
 
 // Moves the pressure by the last round's use, and leaves nothing of that round to count again.
 fn Pacer.step(edit self, progress: Progress) {
-  used = @use_since(progress)
-  counted = if used < 0.0 { min(used + @uncounted, 0.0) } else { used }
-  move = move_for(counted - @pace, @coming_use(progress), progress.usable)
+  given_back = max(@pending_use - progress.pending_use - @reported, 0.0)
+  withheld = min(given_back, @uncounted)
+  excess = @use_since(progress) + withheld - @pace
+  move = move_for(excess, @coming_use(progress), progress.usable)
   overflow = min(@pressure + move - highest_pressure(progress), move)
-  if progress.largest_hold > 0.0 and overflow > 0.0 {
-    @uncounted += (counted - @pace) * (overflow / move)
-  }
+  if progress.largest_hold > 0.0 and overflow > 0.0 { @uncounted += excess * (overflow / move) }
 
-  @uncounted = min(@uncounted + (used - counted), progress.pending_use)
+  @uncounted = min(@uncounted - withheld, progress.pending_use)
   @pressure = within_limits(@pressure + move, progress)
+  @count_from(progress)
+}
+
+fn Pacer.count_from(edit self, progress: Progress) {
   @spent = progress.spent
   @pending_use = progress.pending_use
+  @reported = 0.0
   @pace = 0.0
 }
 
 // Drops the pressure that's built up, and doesn't count the use so far against the coming round.
 pub fn Pacer.restart(edit self, progress: Progress) {
   @pressure = min(@pressure, 0.0)
-  @spent = progress.spent
-  @pending_use = progress.pending_use
-  @pace = 0.0
+  @count_from(progress)
 }
 
 // Carries the price over a change of budget. The last round is judged by the supply before any
@@ -141,7 +146,7 @@ pub fn Pacer.resume(edit self, earlier: Pacer, progress: Progress, share: F64) {
   // The excess came in many typical uses, and not in a single large one.
   typical = @coming_use(progress)
   move = excess / typical * move_for(typical, typical, progress.usable)
-  @restart(progress)
+  @count_from(progress)
   @pressure = earlier.pressure
   @scale = earlier.scale
   @uncounted = earlier.uncounted
@@ -202,7 +207,12 @@ fn price_at(pressure: F64, largest_use: F64) -> F64 { max(pressure, 0.0).expm1()
 
 fn pressure_for(price: F64, largest_use: F64) -> F64 { (price * largest_use).log1p() }
 
-pub fn Pacer.note_use(edit self, units: F64) {
+pub fn Pacer.note_report(edit self, units: F64) {
+  @reported += units
+  @note_use(units)
+}
+
+fn Pacer.note_use(edit self, units: F64) {
   if units == 0.0 { return }
   @recent_use += (units - @recent_use) * recency
   @recent_squared_use += (units * units - @recent_squared_use) * recency

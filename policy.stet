@@ -265,7 +265,7 @@ pub fn Policy.learn(edit self, option: Size, ticket: Ticket, reward: F64, used: 
   for resource, units in used {
     arm.uses[resource].add(F64(units))
     arm.assumed_uses[resource].add(F64(units))
-    @pacers[resource].note_use(F64(units))
+    @pacers[resource].note_report(F64(units))
   }
 }
 

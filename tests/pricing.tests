@@ -161,3 +161,45 @@ test "what was spent just before a cut makes no difference once the budget is ra
   history = History { budgets: (22, 0), worst_cases: [(2, 0)], steps, spare_rounds: 2 }
   expect history.play((_, _) => {}, 512).prices() == history.play((_, _) => {}, 1024).prices()
 }
+
+test "a write-off isn't lost among the units that overdue tickets give back" {
+  nothing = Step.report(0, false, false)
+  steps: List<Step> = [
+    :wait,
+    nothing,
+    nothing,
+    :wait,
+    :wait,
+    nothing,
+    nothing,
+    :cancel,
+    nothing,
+    :wait,
+    :wait,
+    :report(1, false, false),
+    :cancel,
+    :wait,
+    nothing,
+    :wait,
+    :wait,
+    :wait,
+    :cancel,
+    :cancel,
+    :wait,
+    nothing,
+    nothing,
+    :cancel,
+  ]
+  history = History {
+    budgets: (0, 24),
+    worst_cases: [(0, 4), (0, 2), (0, 0), (0, 0), (0, 0), (0, 0)],
+    steps,
+    spare_rounds: 2,
+  }
+
+  var thrifty = history.play((_, _) => {}), wasteful = copy thrifty
+  wasteful.write_off([0, 1])
+  _ = thrifty.choose()
+  _ = wasteful.choose()
+  expect wasteful.prices()[1] >= thrifty.prices()[1]
+}
