@@ -1,0 +1,140 @@
+// The simulator for every test that plays a whole plan. Describe a World, and then call `play`, or
+// call `start` and play it a stretch at a time. Rounds are counted from 0.
+
+import bandit { Bandit, Option, Plan, Resource, Ticket }
+import random
+
+pub data World {
+  rounds: Int = 10_000,
+  budgets: List<Int>,
+  options: List<RealOption>,
+  largest_reward: F64 = 0.0,
+  // No outcome is known until this many rounds after its offer.
+  delay: Int = 0,
+  // Reports are made in batches, after this many rounds.
+  batch: Int = 1,
+}
+
+// An option as it really is. The bandit is only told its worst case. The functions below make each
+// kind.
+pub data RealOption { worst_case: List<Int>, behavior: Behavior }
+
+pub type Behavior = gamble(uses: List<Use>, prize: F64, chance: F64, unlucky: Int)
+
+// Uses `units` with the given chance, and otherwise none.
+pub data Use { units: Int, chance: F64 = 1.0, worst_case: Int? = none }
+
+// What came of one offer.
+pub data Outcome { reward: F64 = 1.0, used: List<Int> }
+
+// Pays `prize` with the given chance, and otherwise nothing. Each use is drawn apart from that. It
+// loses as much as the prize on its first `unlucky` offers.
+pub fn gamble(uses: [Use], prize: F64 = 1.0, chance: F64 = 1.0, unlucky: Int = 0) -> RealOption {
+  RealOption {
+    worst_case: uses.map(use => use.worst_case else use.units),
+    behavior: :gamble(uses, prize, chance, unlucky),
+  }
+}
+
+// What it pays on average, once any early bad luck is over.
+pub fn RealOption.mean_reward(self) -> F64 {
+  match @behavior {
+    :gamble(_, prize, chance, _) => prize * chance
+  }
+}
+
+fn RealOption.draw(self, earlier_offers: Int, edit rng: random.Rng) -> Outcome {
+  match @behavior {
+    :gamble(uses, prize, chance, unlucky) => {
+      used = uses.map(use => if rng.chance(use.chance) { use.units } else { 0 })
+      reward = if rng.chance(chance) { prize } else { 0.0 }
+      Outcome { reward: if earlier_offers < unlucky { -prize } else { reward }, used }
+    }
+  }
+}
+
+// A plan that's being played. A test may call its bandit between rounds.
+pub type Run {
+  pub bandit: Bandit,
+  // One for each round that has been played.
+  pub readonly rounds: List<Round> = [],
+  world: World,
+  rng: random.Rng,
+  offer_counts: List<Int>,
+  // The outcomes that are still to be reported, by the round after which they will be.
+  due: Map<Int, List<(Ticket, Outcome)>> = Map(),
+}
+
+// `option` is none for a pass.
+pub data Round { option: Int?, binding: Text?, prices: List<F64> }
+
+pub fn World.start(self, seed: Int = 0) -> Run {
+  plan = Plan {
+    rounds: @rounds,
+    resources: List.filled_by(@budgets.size, at => Resource {
+      name: "r{at}",
+      budget: @budgets[at],
+    }),
+    options: @options.map(option => Option { name: "option", worst_case: option.worst_case }),
+    largest_reward: @largest_reward,
+  }
+
+  Run {
+    bandit: Bandit(plan),
+    world: self,
+    rng: random.new(seed),
+    offer_counts: @options.map(_ => 0),
+  }
+}
+
+pub fn World.play(self, seed: Int = 0) -> Run {
+  var run = @start(seed)
+  run.finish()
+  run
+}
+
+// Plays the rounds that are left, and then makes the reports that were still to come.
+pub fn Run.finish(edit self) {
+  @play(@bandit.rounds_left)
+  for round in @due.keys().sorted() { @settle_after(round) }
+}
+
+pub fn Run.play(edit self, rounds: Int) {
+  for _ in 0..rounds { @play_round() }
+}
+
+fn Run.play_round(edit self) {
+  now = @rounds.size
+  decision = @bandit.choose()
+  var round = Round { option: none, binding: decision.binding, prices: @bandit.prices() }
+  if decision.choice is :offer(offer) {
+    outcome = @world.options[offer.option].draw(@offer_counts[offer.option], edit @rng)
+    @offer_counts[offer.option] += 1
+    round.option = offer.option
+    due = (now + 1 + @world.delay).round_up(@world.batch) - 1
+    @due.get_or_insert(due, []).push((offer.ticket, outcome))
+  }
+
+  @rounds.push(round)
+  @settle_after(now)
+}
+
+fn Run.settle_after(edit self, round: Int) {
+  reports = @due.swap_remove(round) else return
+  for (ticket, outcome) in reports { @bandit.report(ticket, outcome.reward, outcome.used) }
+}
+
+pub fn Run.offers(self) -> Int { @offer_counts.sum() }
+
+pub fn Run.offers_between(self, first_round: Int, end_round: Int) -> Int {
+  @rounds[first_round..end_round].count(round => round.option is not none)
+}
+
+pub fn Run.offers_of(self, option: Int, since: Int = 0) -> Int {
+  @rounds[since..].count(round => round.option == option)
+}
+
+// Adds up the true means of what was offered, which leaves out the luck of the draws.
+pub fn Run.expected_reward(self) -> F64 {
+  @rounds.filter_map(round => round.option).sum(option => @world.options[option].mean_reward())
+}
