@@ -1,7 +1,7 @@
 // The simulator for every test that plays a whole plan. Describe a World, and then call `play`, or
 // call `start` and play it a stretch at a time. Rounds are counted from 0.
 
-import bandit { Bandit, Option, Plan, Resource, Ticket }
+import bandit { Bandit, Decision, Option, Plan, Resource, Ticket }
 import random
 
 pub data World {
@@ -17,15 +17,36 @@ pub data World {
 
 // An option as it really is. The bandit is only told its worst case. The functions below make each
 // kind.
-pub data RealOption { worst_case: List<Int>, behavior: Behavior }
+pub data RealOption { worst_case: List<Int>, behavior: Behavior, listing: Listing = :always }
 
-pub type Behavior = gamble(uses: List<Use>, prize: F64, chance: F64, unlucky: Int)
+pub type Behavior =
+  | sale(units: List<Int>, prize: F64, chance: F64)
+  | gamble(uses: List<Use>, prize: F64, chance: F64, unlucky: Int)
+
+// The rounds in which an option is available.
+pub type Listing =
+  | always
+  | never_listed
+  | every_nth(Int)
+  | between(first_round: Int, end_round: Int)
+  | by_chance(F64)
+  | on_and_off(Int)
 
 // Uses `units` with the given chance, and otherwise none.
 pub data Use { units: Int, chance: F64 = 1.0, worst_case: Int? = none }
 
 // What came of one offer.
 pub data Outcome { reward: F64 = 1.0, used: List<Int> }
+
+// With the given chance it sells, which pays `prize` and uses `units`. Otherwise it does neither.
+pub fn sale(
+  units: [Int],
+  prize: F64 = 1.0,
+  chance: F64 = 1.0,
+  worst_case: List<Int>? = none,
+) -> RealOption {
+  RealOption { worst_case: worst_case else units, behavior: :sale(units, prize, chance) }
+}
 
 // Pays `prize` with the given chance, and otherwise nothing. Each use is drawn apart from that. It
 // loses as much as the prize on its first `unlucky` offers.
@@ -36,20 +57,48 @@ pub fn gamble(uses: [Use], prize: F64 = 1.0, chance: F64 = 1.0, unlucky: Int = 0
   }
 }
 
+pub fn RealOption.listed(self, listing: Listing) -> RealOption { RealOption { ..self, listing } }
+
+// A promotion sells with this chance, and uses these cents and mugs.
+pub data Promotion { chance: F64, units: List<Int> }
+
+// Those of the demo: a banner, a small coupon, a large one and a mug.
+pub const promotions: List<Promotion> = [
+  Promotion { chance: 0.05, units: [0, 0] },
+  Promotion { chance: 0.25, units: [200, 0] },
+  Promotion { chance: 0.4, units: [1000, 0] },
+  Promotion { chance: 0.3, units: [50, 1] },
+]
+
 // What it pays on average, once any early bad luck is over.
 pub fn RealOption.mean_reward(self) -> F64 {
   match @behavior {
-    :gamble(_, prize, chance, _) => prize * chance
+    :sale(_, prize, chance) | :gamble(_, prize, chance, _) => prize * chance
   }
 }
 
 fn RealOption.draw(self, earlier_offers: Int, edit rng: random.Rng) -> Outcome {
   match @behavior {
+    :sale(units, prize, chance) => {
+      sales = Int(rng.chance(chance))
+      Outcome { reward: prize * F64(sales), used: units.map(amount => amount * sales) }
+    }
     :gamble(uses, prize, chance, unlucky) => {
       used = uses.map(use => if rng.chance(use.chance) { use.units } else { 0 })
       reward = if rng.chance(chance) { prize } else { 0.0 }
       Outcome { reward: if earlier_offers < unlucky { -prize } else { reward }, used }
     }
+  }
+}
+
+fn Listing.includes(self, round: Int, edit rng: random.Rng) -> Bool {
+  match self {
+    :always => true
+    :never_listed => false
+    :every_nth(nth) => round % nth == 0
+    :between(first_round, end_round) => first_round <= round < end_round
+    :by_chance(chance) => rng.chance(chance)
+    :on_and_off(rounds) => round / rounds % 2 == 0
   }
 }
 
@@ -65,8 +114,8 @@ pub type Run {
   due: Map<Int, List<(Ticket, Outcome)>> = Map(),
 }
 
-// `option` is none for a pass.
-pub data Round { option: Int?, binding: Text?, prices: List<F64> }
+// A pass has no option and no outcome.
+pub data Round { option: Int? = none, outcome: Outcome? = none, binding: Text?, prices: List<F64> }
 
 pub fn World.start(self, seed: Int = 0) -> Run {
   plan = Plan {
@@ -93,6 +142,11 @@ pub fn World.play(self, seed: Int = 0) -> Run {
   run
 }
 
+// The mean over the first few seeds.
+pub fn World.mean_reward(self, runs: Int) -> F64 {
+  List.filled_by(runs, seed => @play(seed).reward()).sum() / F64(runs)
+}
+
 // Plays the rounds that are left, and then makes the reports that were still to come.
 pub fn Run.finish(edit self) {
   @play(@bandit.rounds_left)
@@ -105,18 +159,30 @@ pub fn Run.play(edit self, rounds: Int) {
 
 fn Run.play_round(edit self) {
   now = @rounds.size
-  decision = @bandit.choose()
-  var round = Round { option: none, binding: decision.binding, prices: @bandit.prices() }
+  decision = @choose(now)
+  var round = Round { binding: decision.binding, prices: @bandit.prices() }
   if decision.choice is :offer(offer) {
     outcome = @world.options[offer.option].draw(@offer_counts[offer.option], edit @rng)
     @offer_counts[offer.option] += 1
     round.option = offer.option
+    round.outcome = outcome
     due = (now + 1 + @world.delay).round_up(@world.batch) - 1
     @due.get_or_insert(due, []).push((offer.ticket, outcome))
   }
 
   @rounds.push(round)
   @settle_after(now)
+}
+
+// A world whose options are always available gives no lists.
+fn Run.choose(edit self, round: Int) -> Decision {
+  if @world.options.all(option => option.listing is :always) { return @bandit.choose() }
+  var available = List<Int>()
+  for at, option in @world.options {
+    if option.listing.includes(round, edit @rng) { available.push(at) }
+  }
+
+  @bandit.choose_among(available)
 }
 
 fn Run.settle_after(edit self, round: Int) {
@@ -133,6 +199,8 @@ pub fn Run.offers_between(self, first_round: Int, end_round: Int) -> Int {
 pub fn Run.offers_of(self, option: Int, since: Int = 0) -> Int {
   @rounds[since..].count(round => round.option == option)
 }
+
+pub fn Run.reward(self) -> F64 { @rounds.sum(round => round.outcome?.reward else 0.0) }
 
 // Adds up the true means of what was offered, which leaves out the luck of the draws.
 pub fn Run.expected_reward(self) -> F64 {

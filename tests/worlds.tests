@@ -1,7 +1,7 @@
 // Plays whole plans against simulated options, and compares the result with the best steady mix of
 // those options. Each `best` is that mix's reward, worked out by hand from the true means.
 
-import ./simulator { RealOption, Use, World, gamble }
+import ./simulator { RealOption, Use, World, gamble, promotions }
 
 // On average these use 10, 2 and 5 units. The first pays most, and the second most for each unit.
 const rich_thrifty_and_poor: List<RealOption> = [
@@ -144,18 +144,20 @@ test "told how large a reward can be, it finds a rare prize beside a small stead
   expect run.expected_reward() > 0.97 * best
 }
 
-// The demo's promotions: a banner, a small coupon, a large one and a mug. They use cents and mugs.
-const promotions: List<RealOption> = [
-  gamble([Use { units: 0 }, Use { units: 0 }], chance: 0.05),
-  gamble([Use { units: 200, chance: 0.25 }, Use { units: 0 }], chance: 0.25),
-  gamble([Use { units: 1000, chance: 0.4 }, Use { units: 0 }], chance: 0.4),
-  gamble([Use { units: 50, chance: 0.3 }, Use { units: 1, chance: 0.3 }], chance: 0.3),
-]
+// The demo's shop, but with a promotion's reward and each of its uses drawn apart.
+fn shop(delay: Int) -> World {
+  options = promotions.map(promotion => {
+    uses = promotion.units.map(units => Use { units, chance: promotion.chance })
+    gamble(uses, chance: promotion.chance)
+  })
+
+  World { budgets: [250_000, 600], options, delay }
+}
 
 test "late reports leave unspent only what the last offers had to hold back" {
   (delay, most_unspent, least_earned) =
     each((20, 0.02, 0.92), (200, 0.08, 0.88), (1000, 0.24, 0.78), (3000, 0.48, 0.6))
-  var run = World { budgets: [250_000, 600], options: promotions, delay }.start(each(0..3))
+  var run = shop(delay).start(each(0..3))
   run.play(10_000)
   closing_balances = copy run.bandit.balances()
   run.finish()
@@ -337,11 +339,7 @@ test "the last units go to an option that needs less headroom, if it pays nearly
 // loser by its mean. One changed answer would shift every later draw.
 test "a program that gives no lists gets the answers and prices that it always did" {
   (world, offers, prices) = each<(World, List<Int>, List<F64>)>(
-    (
-      World { budgets: [250_000, 600], options: promotions, delay: 20 },
-      [4025, 4128, 52, 1795],
-      [0.004821603950684916, 0.8232976144629776],
-    ),
+    (shop(delay: 20), [4025, 4128, 52, 1795], [0.004821603950684916, 0.8232976144629776]),
     (
       World { budgets: [5000], options: rich_thrifty_and_poor, batch: 50 },
       [41, 2192, 22],
