@@ -1,39 +1,15 @@
 // Plays whole plans whose budgets change on the way. Each offer is reported at once.
 
-import bandit { Bandit, Option, Plan, Resource }
+import bandit { Bandit }
+import ./simulator { RealOption, Run, World, sale }
 
-// It always pays `prize`, and uses its whole worst case.
-data Arm { prize: F64 = 1.0, units: List<Int> }
-
-data Run { bandit: Bandit, arms: List<Arm> }
-
-fn start(budgets: [Int], take arms: List<Arm> = [Arm { units: [1] }]) -> Run {
-  plan = Plan {
-    rounds: 10_000,
-    resources: List.filled_by(budgets.size, at => Resource { name: "r{at}", budget: budgets[at] }),
-    options: arms.map(arm => Option { name: "arm", worst_case: arm.units }),
-  }
-
-  Run { bandit: Bandit(plan), arms }
+fn start(budgets: [Int], take options: List<RealOption> = [sale([1])]) -> Run {
+  World { budgets, options }.start()
 }
-
-// Returns how many of these rounds offered the option.
-fn Run.play(edit self, rounds: Int, option: Int = 0) -> Int {
-  var offers = 0
-  for _ in 0..rounds {
-    :offer(offer) = @bandit.choose().choice else continue
-    @bandit.report(offer.ticket, @arms[offer.option].prize, @arms[offer.option].units)
-    offers += Int(offer.option == option)
-  }
-
-  offers
-}
-
-fn Run.spent(self) -> Int { @bandit.balances()[0].spent }
 
 test "a raise is shared among the rounds that are left" {
   var run = start([1000])
-  _ = run.play(5000)
+  run.play(5000)
   run.bandit.set_budget(0, 3000)
   for _ in 0..5 { expect 450 <= run.play(1000) <= 550 }
   expect run.spent() >= 2950
@@ -41,14 +17,14 @@ test "a raise is shared among the rounds that are left" {
 
 test "what's left after a cut lasts to the end" {
   var run = start([4000])
-  _ = run.play(5000)
+  run.play(5000)
   run.bandit.set_budget(0, 2500)
   for _ in 0..5 { expect 80 <= run.play(1000) <= 120 }
   expect run.spent() >= 2480
 }
 
 test "a resource that began with nothing is paced from its first delivery" {
-  var run = start([0], [Arm { units: [1] }, Arm { prize: 0.5, units: [0] }])
+  var run = start([0], [sale([1]), sale([0], prize: 0.5)])
   expect run.play(5000, option: 1) == 5000
   run.bandit.set_budget(0, 1000)
   for _ in 0..5 { expect 150 <= run.play(1000) <= 250 }
@@ -84,8 +60,8 @@ test "supplies last though the budget goes up and down in every round" {
 }
 
 test "a resource that had run out is offered at once after a raise, and then paced" {
-  var run = start([1000], [Arm { units: [1] }, Arm { prize: 0.5, units: [0] }])
-  _ = run.play(4000)
+  var run = start([1000], [sale([1]), sale([0], prize: 0.5)])
+  run.play(4000)
   run.bandit.write_off([run.bandit.balances()[0].remaining])
   expect run.play(each(0, 1, 1000)) == 0
 
@@ -95,23 +71,23 @@ test "a resource that had run out is offered at once after a raise, and then pac
 }
 
 test "a resource whose last units are held by pending offers is offered at once after a raise" {
-  var run = start([1])
-  expect run.bandit.choose().choice is :offer(_)
+  var run = World { budgets: [1], options: [sale([1])], delay: 10_000 }.start()
+  expect run.play(1) == 1
   expect run.play(each(0, 1, 1000)) == 0
   run.bandit.set_budget(0, each(2, 100, Int.max_value()))
   expect run.play(1) == 1
 }
 
 test "an option is offered at once after a raise, though a smaller one was never kept out" {
-  var run = start([103], [Arm { units: [100] }, Arm { prize: 0.001, units: [1] }])
+  var run = start([103], [sale([100]), sale([1], prize: 0.001)])
   expect run.play(10) == 1
   run.bandit.set_budget(0, 10_000)
   expect run.play(1) == 1
 }
 
 test "a resource that was only idle for lack of another isn't dear when that one is raised" {
-  var run = start([100_000, 1000], [Arm { units: [10, 1] }])
-  _ = run.play(5000)
+  var run = start([100_000, 1000], [sale([10, 1])])
+  run.play(5000)
   run.bandit.set_budget(1, run.bandit.balances()[1].spent)
   expect run.play(100) == 0 and run.bandit.prices() == [0.0, 0.0]
 
@@ -120,7 +96,7 @@ test "a resource that was only idle for lack of another isn't dear when that one
 }
 
 test "one resource lasts though another keeps running out and being raised" {
-  var run = start([10_000, 0], [Arm { units: [10, 1] }])
+  var run = start([10_000, 0], [sale([10, 1])])
   for _ in 0..10 {
     var offers = 0
     for _ in 0..500 {
@@ -134,8 +110,8 @@ test "one resource lasts though another keeps running out and being raised" {
 
 test "the price of the last few units doesn't hold back a large delivery" {
   unit = each(1, 200)
-  var run = start([each(2, 3, 5, 10) * unit], [Arm { units: [unit] }])
-  _ = run.play(100)
+  var run = start([each(2, 3, 5, 10) * unit], [sale([unit])])
+  run.play(100)
   expect run.bandit.balances()[0].remaining > 0
 
   // The pace is now an offer in every ten rounds.
@@ -147,51 +123,46 @@ test "a resource still gets a price if a large raise is made and undone again an
   var run = start([1000])
   for round in 0..1000 {
     run.bandit.set_budget(0, if round % 2 == 0 { 3000 } else { 1000 })
-    _ = run.play(1)
+    run.play(1)
   }
 
   // The higher figure alone would allow 300.
   expect 150 <= run.spent() <= 300
 }
 
-// Plays the whole plan, and counts the option's offers in each block of 1,000 rounds. `revise` is
-// called before each round, with its number from 1.
-fn Run.play_blocks<E>(
-  edit self,
-  revise: fn(edit Bandit, Int) fails E,
-  option: Int = 0,
-) -> List<Int> {
-  var blocks = List.filled(10, 0)
-  for round in 1..=10_000 {
-    revise(edit @bandit, round)
-    blocks[(round - 1) / 1000] += @play(1, option)
-  }
-
-  blocks
-}
-
 // Through the last `rounds` of every `period`, a budget is cut to leave at most `spare` units.
 data Pause { period: Int, rounds: Int, resource: Int = 0, spare: Int = 0 }
 
 fn Pause.apply(self, edit shop: Bandit, round: Int, budget: Int) {
-  phase = (round - 1) % @period
+  phase = round % @period
   if phase == 0 { shop.set_budget(@resource, budget) }
   if phase == @period - @rounds {
     shop.set_budget(@resource, min(shop.balances()[@resource].spent + @spare, budget))
   }
 }
 
+// Plays the whole plan, and sets the budget back to its first figure after each pause.
+fn Pause.play(self, edit run: Run) {
+  budget = run.bandit.balances()[@resource].budget
+  for round in 0..10_000 {
+    @apply(edit run.bandit, round, budget)
+    run.play(1)
+  }
+}
+
 test "a campaign that's paused by its budget for one round in a hundred keeps to its pace" {
   var run = start([200])
   pause = Pause { period: 100, rounds: 1 }
-  blocks = run.play_blocks((edit shop, round) => pause.apply(edit shop, round, 200))
+  pause.play(edit run)
+  blocks = run.offers_by_block()
   expect blocks.all(offers => 15 <= offers <= 30) and run.spent() >= 190
 }
 
 test "a campaign that's paused by its budget for ten rounds in a hundred keeps to its pace" {
   var run = start([1000])
   pause = Pause { period: 100, rounds: 10 }
-  blocks = run.play_blocks((edit shop, round) => pause.apply(edit shop, round, 1000))
+  pause.play(edit run)
+  blocks = run.offers_by_block()
   expect blocks.all(offers => 80 <= offers <= 130)
 }
 
@@ -206,20 +177,16 @@ test "pausing by a budget is like pausing by empty lists, even if it comes back 
   paused: Rounds,
   creeps: Bool,
 ) {
-  var by_budget = start([uses * unit], [Arm { units: [unit] }]), by_list = copy by_budget
+  var by_budget = start([uses * unit], [sale([unit])]), by_list = copy by_budget
   pause = Pause { period: running + paused, rounds: paused }
-  for round in 1..=10_000 {
-    budget = uses * unit + if creeps { round / 1000 } else { 0 }
+  for round in 0..10_000 {
+    budget = uses * unit + if creeps { (round + 1) / 1000 } else { 0 }
     pause.apply(edit by_budget.bandit, round, budget)
-    _ = by_budget.play(1)
-    if (round - 1) % pause.period == 0 { by_list.bandit.set_budget(0, budget) }
-    if (round - 1) % pause.period < running {
-      _ = by_list.play(1)
-    } else {
-      _ = by_list.bandit.choose_among([])
-    }
+    by_budget.play(1)
+    if round % pause.period == 0 { by_list.bandit.set_budget(0, budget) }
+    if round % pause.period < running { by_list.play(1) } else { by_list.play_among([]) }
 
-    if round % 1000 == 0 {
+    if (round + 1) % 1000 == 0 {
       expect (by_budget.spent() - by_list.spent()).abs() <= (3 + uses / 50) * unit
     }
   }
@@ -228,7 +195,8 @@ test "pausing by a budget is like pausing by empty lists, even if it comes back 
 test "a budget lasts though it's cut to a few units in every other round" {
   var run = start([105])
   pause = Pause { period: 2, rounds: 1, spare: 10 }
-  blocks = run.play_blocks((edit shop, round) => pause.apply(edit shop, round, 105))
+  pause.play(edit run)
+  blocks = run.offers_by_block()
   expect blocks[5..].sum() >= 50
 }
 
@@ -246,7 +214,7 @@ test "no series of cuts and raises gets ahead of the pace of the highest budget"
     for spell in spells {
       figure = if spell.spare is some(spare) { min(run.spent() + spare, budget) } else { budget }
       run.bandit.set_budget(0, figure)
-      _ = run.play(min(spell.rounds, run.bandit.rounds_left))
+      run.play(min(spell.rounds, run.bandit.rounds_left))
       played = 10_000 - run.bandit.rounds_left
       expect run.spent() <= budget * played / 10_000 + budget / 10
     }
@@ -261,11 +229,12 @@ test "a resource lasts, and goes to the thrifty option, while another's budget i
   paused: Rounds,
   stops_both: Bool,
 ) {
-  thrifty = Arm { units: [1, Int(stops_both)] }
-  var run = start([budget, 100_000], [thrifty, Arm { prize: 2.0, units: [100, 1] }])
+  thrifty = sale([1, Int(stops_both)])
+  var run = start([budget, 100_000], [thrifty, sale([100, 1], prize: 2.0)])
   rounds = min(paused, running)
   pause = Pause { period: running + rounds, rounds, resource: 1 }
-  blocks = run.play_blocks((edit shop, round) => pause.apply(edit shop, round, 100_000))
+  pause.play(edit run)
+  blocks = run.offers_by_block()
 
   // The other option's trials take 100 units each, early or late.
   expect blocks.sum() >= budget * 6 / 10 and blocks[5..].sum() >= blocks.sum() / 3
@@ -273,9 +242,9 @@ test "a resource lasts, and goes to the thrifty option, while another's budget i
 
 test "a small raise just after the first use doesn't hold offers back, whatever the unit" {
   unit = each(1, 14, 1_000_000_000)
-  var run = start([1010 * unit], [Arm { units: [unit] }])
+  var run = start([1010 * unit], [sale([unit])])
   run.bandit.write_off([each(0, 10) * unit])
-  _ = run.play(1)
+  run.play(1)
   run.bandit.set_budget(0, 1011 * unit)
   expect 90 <= run.play(1000) <= 120
 }
@@ -283,8 +252,12 @@ test "a small raise just after the first use doesn't hold offers back, whatever 
 // One option pays 1 for 1 unit, and the other pays `prize` for `units`. The budget starts with one
 // delivery, and gets another after every `period` rounds. Returns each option's offers.
 fn deliver(delivery: Int, period: Int, prize: F64, units: Int = 100) -> List<Int> {
-  var run = start([delivery], [Arm { units: [1] }, Arm { prize, units: [units] }])
-  _ = run.play_blocks((edit shop, round) => shop.set_budget(0, delivery * round.ceil_div(period)))
+  var run = start([delivery], [sale([1]), sale([units], prize: prize)])
+  for round in 0..10_000 {
+    run.bandit.set_budget(0, delivery * (round / period + 1))
+    run.play(1)
+  }
+
   run.bandit.estimates().map(estimate => estimate?.reports else 0)
 }
 
@@ -326,9 +299,9 @@ test "a poor option doesn't get the units that each pause gives back" (
   paused: Rounds,
   spare: u8,
 ) {
-  var run = start([budget], [Arm { units: [1] }, Arm { prize: 2.0, units: [100] }])
+  var run = start([budget], [sale([1]), sale([100], prize: 2.0)])
   rounds = min(paused, running / 4 + 1)
   pause = Pause { period: running + 1 + rounds, rounds, spare }
-  blocks = run.play_blocks((edit shop, round) => pause.apply(edit shop, round, budget), option: 1)
-  expect blocks.sum() <= 8
+  pause.play(edit run)
+  expect run.offers_of(1) <= 8
 }

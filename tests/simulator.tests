@@ -153,13 +153,18 @@ pub fn Run.finish(edit self) {
   for round in @due.keys().sorted() { @settle_after(round) }
 }
 
-pub fn Run.play(edit self, rounds: Int) {
-  for _ in 0..rounds { @play_round() }
+// Returns how many of these rounds offered the option.
+pub fn Run.play(edit self, rounds: Int, option: Int = 0) -> ignorable Int {
+  before = @rounds.size
+  for _ in 0..rounds { @carry_out(@choose(@rounds.size)) }
+  @offers_of(option, since: before)
 }
 
-fn Run.play_round(edit self) {
+// Plays one round with this list, whatever the options' own listings say.
+pub fn Run.play_among(edit self, available: [Int]) { @carry_out(@bandit.choose_among(available)) }
+
+fn Run.carry_out(edit self, decision: Decision) {
   now = @rounds.size
-  decision = @choose(now)
   var round = Round { binding: decision.binding, prices: @bandit.prices() }
   if decision.choice is :offer(offer) {
     outcome = @world.options[offer.option].draw(@offer_counts[offer.option], edit @rng)
@@ -199,6 +204,13 @@ pub fn Run.offers_between(self, first_round: Int, end_round: Int) -> Int {
 pub fn Run.offers_of(self, option: Int, since: Int = 0) -> Int {
   @rounds[since..].count(round => round.option == option)
 }
+
+// The option's offers in each block of 1,000 rounds.
+pub fn Run.offers_by_block(self, option: Int = 0) -> List<Int> {
+  @rounds.chunks(1000).map(block => block.count(round => round.option == option))
+}
+
+pub fn Run.spent(self, resource: Int = 0) -> Int { @bandit.balances()[resource].spent }
 
 pub fn Run.reward(self) -> F64 { @rounds.sum(round => round.outcome?.reward else 0.0) }
 
