@@ -1,60 +1,35 @@
 // Plays whole plans in which some outcomes are reported later than others, or never.
 
-import bandit { Bandit, Option, Plan, Resource, Ticket }
 import random
+import ./simulator { Outcome, RealOption, Run, World, cycle, one_in, sale }
 
-// It's reported `delay` rounds after its offer, or never if that's none.
-data Outcome { reward: F64 = 1.0, used: Int, delay: Int? = 0 }
+fn play_alone(budget: Int, option: RealOption) -> Run {
+  World { budgets: [budget], options: [option] }.play()
+}
 
-// For each block of 1,000 rounds, its offers and the units that they used.
-data Run { offers: List<Int>, used: List<Int> }
+// A job uses a hundredth of its worst case.
+fn job(delays: [Int]) -> RealOption {
+  cycle([1000], delays.map(delay => Outcome { used: [10], delay }))
+}
 
-// Plays 10,000 rounds with one option. `outcome_of` is given an offer's number and round, from 1.
-fn play(budget: Int, worst_case: Int, outcome_of: fn(Int, Int) -> Outcome) -> Run {
-  var shop = Bandit(Plan {
-    rounds: 10_000,
-    resources: [Resource { name: "units", budget }],
-    options: [Option { name: "only", worst_case: [worst_case] }],
-  })
-
-  var run = Run { offers: List.filled(10, 0), used: List.filled(10, 0) }
-  var due = Map<Int, List<(Ticket, Outcome)>>()
-  for round in 1..=10_000 {
-    if shop.choose().choice is :offer(offer) {
-      block = (round - 1) / 1000
-      run.offers[block] += 1
-      outcome = outcome_of(run.offers.sum(), round)
-      run.used[block] += outcome.used
-      if outcome.delay is some(delay) {
-        due.get_or_insert(round + delay, []).push((offer.ticket, outcome))
-      }
-    }
-
-    reports = due.swap_remove(round) else continue
-    for (ticket, outcome) in reports { shop.report(ticket, outcome.reward, [outcome.used]) }
-  }
-
-  run
+fn job_that_hangs() -> RealOption {
+  one_in(10, [1000], usual: Outcome { used: [10] }, rare: Outcome { used: [10], delay: none })
 }
 
 test "mugs last when sales are reported later than refusals" {
-  sale = Outcome { used: 1, delay: each(500, 3000) }
-  refusal = Outcome { reward: 0.0, used: 0 }
-  mugs = play(100, 1, (offer, _) => if offer % 4 == 0 { sale } else { refusal }).used
+  sold = Outcome { used: [1], delay: each(500, 3000) }
+  refused = Outcome { reward: 0.0, used: [0] }
+  mugs = play_alone(100, one_in(4, [1], usual: refused, rare: sold)).use_by_block()
   expect mugs.all(taken => taken <= 30) and mugs[5..].all(taken => taken >= 5)
   expect mugs.sum() >= 85
 }
 
 test "offers go on to the end when every tenth job hangs" {
-  run = play(100_000, 1000, (offer, _) => {
-    Outcome { used: 10, delay: if offer % 10 == 0 { none } else { 0 } }
-  })
-
-  expect run.offers.all(offers => 40 <= offers <= 250)
+  expect play_alone(100_000, job_that_hangs()).offers_by_block().all(offers => 40 <= offers <= 250)
 }
 
 test "a loose worst case holds no offers back when no job hangs" {
-  expect play(100_000, 1000, (_, _) => Outcome { used: 10 }).offers.sum() >= 9800
+  expect play_alone(100_000, job(delays: [0])).offers() >= 9800
 }
 
 type WorstCase = Int where 1 <= it <= 1000
@@ -68,7 +43,7 @@ type Round = Int where 1 <= it <= 5000
 data Kind { percent: Percent, delay: Delay? }
 
 fn Kind.outcome(self, worst_case: Int) -> Outcome {
-  Outcome { used: worst_case * @percent / 100, delay: @delay }
+  Outcome { used: [worst_case * @percent / 100], delay: @delay }
 }
 
 test "supplies last, whichever outcomes are reported late or never" (
@@ -79,38 +54,24 @@ test "supplies last, whichever outcomes are reported late or never" (
   period: Period,
 ) {
   budget = worst_case * worst_cases
-  run = play(budget, worst_case, (offer, _) => {
-    if offer % period == 0 { rare.outcome(worst_case) } else { usual.outcome(worst_case) }
-  })
-
-  expect run.used[..5].sum() <= budget * 7 / 10
-  expect run.offers[5..].chunks(3).all(blocks => blocks.sum() > 0)
+  option = one_in(period, [worst_case], usual.outcome(worst_case), rare.outcome(worst_case))
+  run = play_alone(budget, option)
+  expect run.use_by_block()[..5].sum() <= budget * 7 / 10
+  expect run.offers_by_block()[5..].chunks(3).all(blocks => blocks.sum() > 0)
 }
 
 test "supplies last when some tickets are only overdue for a moment" {
   (usual, rare, period) = each((21, 24, 3), (0, 3, 3), (0, 3, 10), (0, 10, 10))
-  run = play(400, 4, (offer, _) => {
-    if offer % period == 0 {
-      Outcome { used: 1, delay: rare }
-    } else {
-      Outcome { used: 0, delay: usual }
-    }
-  })
-
-  expect run.used[1..].all(units => 28 <= units <= 50)
+  option =
+    one_in(period, [4], Outcome { used: [0], delay: usual }, Outcome { used: [1], delay: rare })
+  expect play_alone(400, option).use_by_block()[1..].all(units => 28 <= units <= 50)
 }
 
 test "supplies last when the overdue tickets turn out to have used nothing" {
-  (refusal, sale) = each((27, 11), (100, 11), (300, 100))
-  run = play(200, 2, (offer, _) => {
-    if offer % 3 == 0 {
-      Outcome { used: 1, delay: sale }
-    } else {
-      Outcome { used: 0, delay: refusal }
-    }
-  })
-
-  expect run.used[..5].sum() <= 120 and run.used[5..].all(units => units >= 10)
+  (refused, sold) = each((27, 11), (100, 11), (300, 100))
+  option = one_in(3, [2], Outcome { used: [0], delay: refused }, Outcome { used: [1], delay: sold })
+  used = play_alone(200, option).use_by_block()
+  expect used[..5].sum() <= 120 and used[5..].all(units => units >= 10)
 }
 
 test "offers go on to the end if the reports stop coming" (
@@ -119,41 +80,26 @@ test "offers go on to the end if the reports stop coming" (
   percent: Percent,
   last_reported: Round,
 ) {
-  run = play(worst_case * worst_cases, worst_case, (_, round) => {
-    Kind { percent, delay: if round <= last_reported { 0 } else { none } }.outcome(worst_case)
-  })
-
-  expect run.offers.all(offers => offers > 0)
+  reported = cycle([worst_case], [Kind { percent, delay: 0 }.outcome(worst_case)])
+  var run = World { budgets: [worst_case * worst_cases], options: [reported] }.start()
+  run.play(last_reported)
+  run.world.options[0] = cycle([worst_case], [Kind { percent, delay: none }.outcome(worst_case)])
+  run.finish()
+  expect run.offers_by_block().all(offers => offers > 0)
 }
 
 // Counting every pending ticket at its worst case would also make supplies last, at this one's
 // cost.
 test "reports that only come at uneven times don't hold offers back" {
   var rng = random.new(each(0..3))
-  delays = List.filled_by(10_000, _ => rng.below(41))
-  uneven = play(100_000, 1000, (offer, _) => Outcome { used: 10, delay: delays[offer - 1] })
-  even = play(100_000, 1000, (_, _) => Outcome { used: 10, delay: 20 })
-  expect uneven.offers.sum() > even.offers.sum() * 97 / 100
+  uneven = play_alone(100_000, job(delays: List.filled_by(10_000, _ => rng.below(41))))
+  even = play_alone(100_000, job(delays: [20]))
+  expect uneven.offers() > even.offers() * 97 / 100
 }
 
 test "units go to a reliable option, and not to one that only looks cheaper as its jobs hang" {
-  var shop = Bandit(Plan {
-    rounds: 10_000,
-    resources: [Resource { name: "units", budget: 100_000 }],
-    options: [
-      Option { name: "hangs", worst_case: [1000] },
-      Option { name: "reliable", worst_case: [20] },
-    ],
-  })
-
-  var offers = [0, 0]
-  while shop.rounds_left > 0 {
-    :offer(offer) = shop.choose().choice else continue
-    offers[offer.option] += 1
-    if offer.option == 0 and offers[0] % 10 == 0 { continue }
-    shop.report(offer.ticket, 1.0, [[10, 20][offer.option]])
-  }
+  run = World { budgets: [100_000], options: [job_that_hangs(), sale([20])] }.play()
 
   // The reliable one alone would get 5,000 offers.
-  expect offers[1] > 4000
+  expect run.offers_of(1) > 4000
 }

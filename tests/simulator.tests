@@ -22,6 +22,7 @@ pub data RealOption { worst_case: List<Int>, behavior: Behavior, listing: Listin
 pub type Behavior =
   | sale(units: List<Int>, prize: F64, chance: F64)
   | gamble(uses: List<Use>, prize: F64, chance: F64, unlucky: Int)
+  | cycle(List<Outcome>)
 
 // The rounds in which an option is available.
 pub type Listing =
@@ -35,8 +36,9 @@ pub type Listing =
 // Uses `units` with the given chance, and otherwise none.
 pub data Use { units: Int, chance: F64 = 1.0, worst_case: Int? = none }
 
-// What came of one offer.
-pub data Outcome { reward: F64 = 1.0, used: List<Int> }
+// What came of one offer. It's reported `delay` rounds later than the world's other outcomes, or
+// never if that's none.
+pub data Outcome { reward: F64 = 1.0, used: List<Int>, delay: Int? = 0 }
 
 // With the given chance it sells, which pays `prize` and uses `units`. Otherwise it does neither.
 pub fn sale(
@@ -57,6 +59,16 @@ pub fn gamble(uses: [Use], prize: F64 = 1.0, chance: F64 = 1.0, unlucky: Int = 0
   }
 }
 
+// Its offers have these outcomes in turn, and then start again.
+pub fn cycle(worst_case: [Int], outcomes: [Outcome]) -> RealOption {
+  RealOption { worst_case, behavior: :cycle(outcomes) }
+}
+
+// Every nth offer has the rare outcome, and the others have the usual one.
+pub fn one_in(nth: Int, worst_case: [Int], usual: Outcome, rare: Outcome) -> RealOption {
+  cycle(worst_case, List.filled(nth - 1, usual) + [rare])
+}
+
 pub fn RealOption.listed(self, listing: Listing) -> RealOption { RealOption { ..self, listing } }
 
 // A promotion sells with this chance, and uses these cents and mugs.
@@ -74,6 +86,7 @@ pub const promotions: List<Promotion> = [
 pub fn RealOption.mean_reward(self) -> F64 {
   match @behavior {
     :sale(_, prize, chance) | :gamble(_, prize, chance, _) => prize * chance
+    :cycle(outcomes) => outcomes.sum(outcome => outcome.reward) / F64(outcomes.size)
   }
 }
 
@@ -88,6 +101,7 @@ fn RealOption.draw(self, earlier_offers: Int, edit rng: random.Rng) -> Outcome {
       reward = if rng.chance(chance) { prize } else { 0.0 }
       Outcome { reward: if earlier_offers < unlucky { -prize } else { reward }, used }
     }
+    :cycle(outcomes) => outcomes[earlier_offers % outcomes.size]
   }
 }
 
@@ -102,12 +116,12 @@ fn Listing.includes(self, round: Int, edit rng: random.Rng) -> Bool {
   }
 }
 
-// A plan that's being played. A test may call its bandit between rounds.
+// A plan that's being played. A test may call its bandit, or change its world, between rounds.
 pub type Run {
   pub bandit: Bandit,
+  pub world: World,
   // One for each round that has been played.
   pub readonly rounds: List<Round> = [],
-  world: World,
   rng: random.Rng,
   offer_counts: List<Int>,
   // The outcomes that are still to be reported, by the round after which they will be.
@@ -171,8 +185,10 @@ fn Run.carry_out(edit self, decision: Decision) {
     @offer_counts[offer.option] += 1
     round.option = offer.option
     round.outcome = outcome
-    due = (now + 1 + @world.delay).round_up(@world.batch) - 1
-    @due.get_or_insert(due, []).push((offer.ticket, outcome))
+    if outcome.delay is some(delay) {
+      due = (now + 1 + @world.delay + delay).round_up(@world.batch) - 1
+      @due.get_or_insert(due, []).push((offer.ticket, outcome))
+    }
   }
 
   @rounds.push(round)
@@ -208,6 +224,12 @@ pub fn Run.offers_of(self, option: Int, since: Int = 0) -> Int {
 // The option's offers in each block of 1,000 rounds.
 pub fn Run.offers_by_block(self, option: Int = 0) -> List<Int> {
   @rounds.chunks(1000).map(block => block.count(round => round.option == option))
+}
+
+// What the offers of each block used of the first resource, whenever they were reported.
+pub fn Run.use_by_block(self) -> List<Int> {
+  @rounds.chunks(1000)
+    .map(block => block.filter_map(round => round.outcome).sum(outcome => outcome.used[0]))
 }
 
 pub fn Run.spent(self, resource: Int = 0) -> Int { @bandit.balances()[resource].spent }
