@@ -1,19 +1,25 @@
 // Checks the prices and the resource that binds after any history, as a user sees them.
 
-import bandit { Bandit, Choice, Decision, Offer, Option, Plan, Resource }
+import bandit { Bandit, Choice, Decision }
+import ./histories { Change, Position, Reward, Turn, WorstCase, plan_of, play_turns }
 
 type Budget = Int where 0 <= it <= 200
-type WorstCase = Int where 0 <= it <= 20
-type Position = Int where 0 <= it <= 1
-type Reward = Int where -3 <= it <= 3
 type SpareRounds = Int where 2 <= it <= 500
 
-// What happens after a round. A report is of the oldest pending offer, and its flags say which
-// resources it used in full. `leave` comes before its round instead, and sets a resource's budget
-// so that this many units remain.
+// One round, with its Settlement or with a Change before it.
 type Step = wait | report(Reward, Bool, Bool) | cancel | leave(Position, Budget)
 
-data History {
+fn Step.turn(self) -> Turn {
+  match self {
+    :wait => Turn {}
+    :report(reward, uses_a, uses_b) => Turn { settlement: :report(reward, uses_a, uses_b) }
+    :cancel => Turn { settlement: :cancel }
+    :leave(resource, remaining) => Turn { change: Change { resource, remaining } }
+  }
+}
+
+// A history of single rounds, which give no lists.
+data StepHistory {
   budgets: (Budget, Budget),
   worst_cases: List<(WorstCase, WorstCase)>,
   steps: List<Step>,
@@ -22,36 +28,15 @@ data History {
 
 // Plays a round for each step, and shows `check` the bandit and its decision. The first resource
 // starts with `spoiled` extra units, which are written off at once.
-fn History.play(self, check: fn(Bandit, Decision), spoiled: Int = 0) -> Bandit {
-  var shop = Bandit(Plan {
-    rounds: @steps.size + @spare_rounds,
-    resources: [
-      Resource { name: "a", budget: @budgets.0 + spoiled },
-      Resource { name: "b", budget: @budgets.1 },
-    ],
-    options: @worst_cases.map(((a, b)) => Option { name: "option", worst_case: [a, b] }),
-  })
-
+fn StepHistory.play(self, check: fn(Bandit, Decision), spoiled: Int = 0) -> Bandit {
+  budgets = (@budgets.0 + spoiled, Int(@budgets.1))
+  var shop = Bandit(plan_of(@steps.size + @spare_rounds, budgets, @worst_cases))
   shop.write_off([spoiled, 0])
-  var pending = Deque<Offer>()
-  for step in @steps {
-    if step is :leave(at, remaining) {
-      balance = shop.balances()[at]
-      shop.set_budget(at, balance.spent + balance.reserved + remaining)
-    }
-
-    decision = shop.choose()
-    check(shop, decision)
-    if decision.choice is :offer(offer) { pending.push_back(offer) }
-    if step is :wait | :leave(_, _) { continue }
-    oldest = pending.pop_front() else continue
-    if step is :report(reward, uses_a, uses_b) {
-      (a, b) = @worst_cases[oldest.option]
-      shop.report(oldest.ticket, F64(reward), [a * Int(uses_a), b * Int(uses_b)])
-    } else {
-      shop.cancel(oldest.ticket)
-    }
-  }
+  play_turns(edit shop, @steps.map(step => step.turn()), (edit playing, _) => {
+    decision = playing.choose()
+    check(playing, decision)
+    decision
+  })
 
   shop
 }
@@ -70,7 +55,9 @@ fn check_binding(shop: Bandit, decision: Decision) {
   }
 }
 
-test "the resource that binds is the one that's worth most at the prices shown" (history: History) {
+test "the resource that binds is the one that's worth most at the prices shown" (
+  history: StepHistory,
+) {
   _ = history.play(check_binding)
 }
 
@@ -89,7 +76,7 @@ fn Bandit.could_use_more_of(self, at: Int) -> Bool {
 }
 
 test "a resource that can't be used again has no price, and only binds if more of it could pay" (
-  history: History,
+  history: StepHistory,
 ) {
   _ = history.play((shop, decision) => {
     unspent = shop.balances().map(balance => balance.budget - balance.spent)
@@ -106,7 +93,7 @@ test "a resource that can't be used again has no price, and only binds if more o
 }
 
 test "the prices keep up with the pace while every option looks like a loss" {
-  history = History {
+  history = StepHistory {
     budgets: (100, 0),
     worst_cases: [(10, 0)],
     steps: List.filled(300, Step.report(-1, true, false)),
@@ -118,7 +105,7 @@ test "the prices keep up with the pace while every option looks like a loss" {
 
 type Loss = Int where 1 <= it <= 20
 
-test "having used more of a resource never makes it cheaper" (history: History, loss: Loss) {
+test "having used more of a resource never makes it cheaper" (history: StepHistory, loss: Loss) {
   var thrifty = history.play((_, _) => {})
   at = each(0, 1)
 
@@ -144,7 +131,7 @@ test "having used more of a resource never makes it cheaper" (history: History, 
 type Doublings = Int where 10 <= it <= 62
 
 test "how much was spent long ago makes no difference to the choices or the prices" (
-  history: History,
+  history: StepHistory,
   doublings: Doublings,
 ) {
   var small = List<(Choice, List<F64>)>(), large = List<(Choice, List<F64>)>()
@@ -158,7 +145,7 @@ test "how much was spent long ago makes no difference to the choices or the pric
 
 test "what was spent just before a cut makes no difference once the budget is raised again" {
   steps: List<Step> = [:leave(0, 2), :wait, :wait, :wait, :wait, :wait, :leave(0, 179)]
-  history = History { budgets: (22, 0), worst_cases: [(2, 0)], steps, spare_rounds: 2 }
+  history = StepHistory { budgets: (22, 0), worst_cases: [(2, 0)], steps, spare_rounds: 2 }
   expect history.play((_, _) => {}, 512).prices() == history.play((_, _) => {}, 1024).prices()
 }
 
@@ -190,7 +177,7 @@ test "a write-off isn't lost among the units that overdue tickets give back" {
     nothing,
     :cancel,
   ]
-  history = History {
+  history = StepHistory {
     budgets: (0, 24),
     worst_cases: [(0, 4), (0, 2), (0, 0), (0, 0), (0, 0), (0, 0)],
     steps,
