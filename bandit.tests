@@ -162,6 +162,19 @@ test "an estimate has the means of the reports that were accepted" {
   expect bandit.estimates() == [Estimate { reports: 2, reward: 1.5, used: [5.0, 0.5] }, none]
 }
 
+test "an overdue ticket doesn't show in an estimate until it's reported" {
+  var bandit = one_resource(100, 10_000, [100])
+  bandit.report(bandit.next_offer().ticket, 1.0, [10])
+  overdue = bandit.next_offer().ticket
+  for _ in 0..10 { _ = bandit.choose_among([]) }
+  expect bandit.estimates() == [Estimate { reports: 1, reward: 1.0, used: [10.0] }]
+  expect bandit.balances()[0].spent == 10 and bandit.balances()[0].reserved == 100
+
+  bandit.report(overdue, 3.0, [20])
+  expect bandit.estimates() == [Estimate { reports: 2, reward: 2.0, used: [15.0] }]
+  expect bandit.balances()[0].spent == 30 and bandit.balances()[0].reserved == 0
+}
+
 test "only the resource that's going too fast gets a price" {
   var bandit = cents_and_stock(1000, 5, [[1, 1]])
   bandit.report(bandit.next_offer().ticket, 1.0, [1, 1])

@@ -119,6 +119,51 @@ test "the price of the last few units doesn't hold back a large delivery" {
   expect 10 <= run.play(100) <= 25
 }
 
+// Plays half of a plan whose better option is too large to fit, and the round after a raise.
+fn raise_halfway(budget: Int) -> Run {
+  var run = start([1000], [sale([1]), sale([1200], prize: 1500.0)])
+  run.play(5000)
+  expect run.bandit.prices()[0] > 1.0
+  run.bandit.set_budget(0, budget)
+  run.play(1)
+  run
+}
+
+test "a raise that lets an option in starts the price again" {
+  run = raise_halfway(1800)
+  expect run.bandit.prices() == [0.0] and run.rounds[5000].option == 1
+}
+
+test "a raise that's too small to let an option in leaves the price to carry on" {
+  var run = raise_halfway(1600)
+  expect run.bandit.prices()[0] > 1.0
+  run.finish()
+  expect run.offers_of(1) == 0
+}
+
+// The price in the round after a refill. One option pays 1 for a unit, another pays a fiftieth of
+// that, and there may be a third that pays 0.5 and needs nothing.
+fn price_after_refill(budget: Int, has_free_option: Bool) -> F64 {
+  var options: List<RealOption> = [sale([1]), sale([100], prize: 2.0)]
+  if has_free_option { options.push(sale([0], prize: 0.5)) }
+  var run = start([2000], options)
+  run.play(5000)
+  run.bandit.write_off([run.bandit.balances()[0].remaining])
+  run.play(100)
+  run.bandit.set_budget(0, budget)
+  run.play(1)
+  run.bandit.prices()[0]
+}
+
+test "a refill opens at what the best option pays for a unit, beyond what can be had for none" {
+  expect price_after_refill(3000, has_free_option: true).to_fixed(3) == "0.500"
+  expect price_after_refill(3000, has_free_option: false).to_fixed(3) == "1.000"
+}
+
+test "a refill that's more than the best option could use opens with no price" {
+  expect price_after_refill(12_000, has_free_option: each(true, false)) == 0.0
+}
+
 test "a resource still gets a price if a large raise is made and undone again and again" {
   var run = start([1000])
   for round in 0..1000 {
@@ -164,6 +209,32 @@ test "a campaign that's paused by its budget for ten rounds in a hundred keeps t
   pause.play(edit run)
   blocks = run.offers_by_block()
   expect blocks.all(offers => 80 <= offers <= 130)
+}
+
+test "a campaign that's paused by two cuts in a row keeps to its pace" {
+  var run = start([1000])
+  for _ in 0..100 {
+    run.play(50)
+    run.bandit.set_budget(0, min(run.spent() + 10, 1000))
+    run.play(40)
+    run.bandit.set_budget(0, run.spent())
+    run.play(10)
+    run.bandit.set_budget(0, 1000)
+  }
+
+  expect run.offers_by_block().all(offers => 90 <= offers <= 115)
+}
+
+test "a short pause resumes from its own start, and not from that of a long one before it" {
+  var run = start([1000])
+  for (running, paused) in [(100, 2900), (3000, 1)] {
+    run.play(running)
+    run.bandit.set_budget(0, run.spent())
+    run.play(paused)
+    run.bandit.set_budget(0, 1000)
+  }
+
+  expect 11 <= run.play(100) <= 17
 }
 
 type Uses = Int where 100 <= it <= 2000

@@ -32,6 +32,12 @@ test "a loose worst case holds no offers back when no job hangs" {
   expect play_alone(100_000, job(delays: [0])).offers() >= 9800
 }
 
+test "jobs that hang hold few offers back if they're soon canceled" {
+  canceled = Outcome { reward: 0.0, used: [0], delay: 10, is_canceled: true }
+  option = one_in(10, [1000], usual: Outcome { used: [10] }, rare: canceled)
+  expect play_alone(100_000, option).offers() >= 9900
+}
+
 type WorstCase = Int where 1 <= it <= 1000
 type WorstCases = Int where 100 <= it <= 500
 type Percent = Int where 0 <= it <= 100

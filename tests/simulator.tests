@@ -37,8 +37,8 @@ pub type Listing =
 pub data Use { units: Int, chance: F64 = 1.0, worst_case: Int? = none }
 
 // What came of one offer. It's reported `delay` rounds later than the world's other outcomes, or
-// never if that's none.
-pub data Outcome { reward: F64 = 1.0, used: List<Int>, delay: Int? = 0 }
+// never if that's none. If it's canceled, that happens in place of the report.
+pub data Outcome { reward: F64 = 1.0, used: List<Int>, delay: Int? = 0, is_canceled: Bool = false }
 
 // With the given chance it sells, which pays `prize` and uses `units`. Otherwise it does neither.
 pub fn sale(
@@ -208,7 +208,13 @@ fn Run.choose(edit self, round: Int) -> Decision {
 
 fn Run.settle_after(edit self, round: Int) {
   reports = @due.swap_remove(round) else return
-  for (ticket, outcome) in reports { @bandit.report(ticket, outcome.reward, outcome.used) }
+  for (ticket, outcome) in reports {
+    if outcome.is_canceled {
+      @bandit.cancel(ticket)
+    } else {
+      @bandit.report(ticket, outcome.reward, outcome.used)
+    }
+  }
 }
 
 pub fn Run.offers(self) -> Int { @offer_counts.sum() }
