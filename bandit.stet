@@ -11,6 +11,7 @@ must only panic explicitly
 import ./ledger {
   Ledger, can_write_off, fits, is_rebudgeted, is_reserved, is_spent, is_written_off,
 }
+import ./picks
 import ./plan as plans
 import ./policy { Policy }
 
@@ -24,7 +25,7 @@ pub type Balance = ledger.Balance
 pub type Ticket = ledger.Ticket
 pub type Refusal = ledger.Refusal
 pub type Estimate = policy.Estimate
-pub type Pass = policy.Pass
+pub type Pass = picks.Pass
 
 // `option` is a position in the plan's options, and `name` is that option's name.
 pub data Offer { ticket: Ticket, option: Size, name: Text }
