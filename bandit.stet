@@ -8,6 +8,7 @@ pub module
 
 must only panic explicitly
 
+import ./arm
 import ./ledger {
   Ledger, can_write_off, fits, is_rebudgeted, is_reserved, is_spent, is_written_off,
 }
@@ -24,7 +25,7 @@ pub type InvalidPlan = plans.InvalidPlan
 pub type Balance = ledger.Balance
 pub type Ticket = ledger.Ticket
 pub type Refusal = ledger.Refusal
-pub type Estimate = policy.Estimate
+pub type Estimate = arm.Estimate
 pub type Pass = picks.Pass
 
 // `option` is a position in the plan's options, and `name` is that option's name.

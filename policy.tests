@@ -1,8 +1,8 @@
 // Gives the option one pick that's reported, as a round would if it chose that option.
 fn Policy.try_out(edit self, edit ledger: Ledger, option: Size, reward: F64, used: Int) {
-  @arms[option].presence.note_round(true, true)
-  @arms[option].pending += 1
   ticket = ledger.reserve(option)
+  @arms[option].start_round(true, true)
+  @arms[option].note_offer(ticket)
   @learn(ledger.settle(ticket, [used]), ticket, reward, [used])
 }
 
@@ -12,7 +12,8 @@ fn Policy.next_usable(edit self, ledger: Ledger) -> F64 {
     @forget(option, Ticket { number: ledger.issued })
   }
 
-  @progress(ledger, 0, @reward_scale()).usable
+  outlook = Outlook(@arms, ledger, @largest_reward, @trials, 10)
+  progress_of(outlook, 0, demand_for(outlook, 0), @pacers[0].typical_use()).usable
 }
 
 test "the pace leaves out the least headroom that an option needs, as far as that one pays" {
