@@ -5,7 +5,10 @@
 
 must only panic explicitly
 
+part revisions
+
 import ./ledger { Units }
+import ./outlook { Outlook }
 
 // The most that the pressure moves in a round. More keeps closer to the pace, with noisier prices.
 const gain = 2.0
@@ -17,9 +20,6 @@ const lowest_pressure = -0.5
 // The weight of the latest use in the typical one.
 const recency = 0.05
 
-// With fewer uses left than this, each one moves the pressure by a lot.
-const few_uses = 10.0
-
 pub type Pacer {
   // The price of one unit, as a share of the best reward on offer.
   pub readonly price: F64 = 0.0,
@@ -30,7 +30,7 @@ pub type Pacer {
   pending_use: F64 = 0.0,
   pace: F64 = 0.0,
   // The use that the price is spread over, once any has been reported.
-  scale: F64? = none,
+  priced_use: F64? = none,
   // Use that came while the pressure was at its limit, and that overdue tickets may yet give back.
   // Giving it back mustn't let out pressure that it never added.
   uncounted: F64 = 0.0,
@@ -54,13 +54,6 @@ pub data Progress {
   peak_use: F64,
   // The largest worst case of an option that can still be chosen, and has had an overdue ticket.
   largest_hold: F64 = 0.0,
-}
-
-// Whether this raise more than doubled a supply that was down to its last few uses. The pressure
-// from their large steps would take many of the new, small ones to let out.
-pub fn Progress.was_refilled_by(self, raise: Units) -> Bool {
-  before = max(@usable - F64(raise), 0.0)
-  before < few_uses * @largest_use and @usable > 2.0 * before
 }
 
 pub fn Pacer.new() -> Pacer { Pacer {} }
@@ -93,14 +86,17 @@ pub fn Pacer.start_round(edit self, progress: Progress, rounds_left: Int) {
 
   claim identical(@price, price_at(@pressure, progress.largest_use))
 
-  @step(progress)
+  @count_last_round(progress)
   @price = price_at(@pressure, progress.largest_use)
   @pace = progress.usable / F64(rounds_left)
-  @scale = if @recent_use > 0.0 { progress.largest_use } else { none }
+  @priced_use = if @recent_use > 0.0 { progress.largest_use } else { none }
 }
 
-// Moves the pressure by the last round's use, and leaves nothing of that round to count again.
-fn Pacer.step(edit self, progress: Progress) {
+// Moves the pressure by one step, for the last round's use. If a change of budget has already
+// counted that round, there's no use or pace left, so this only applies the limits.
+fn Pacer.count_last_round(edit self, progress: Progress) {
+  claim @has_counted_up_to(progress)
+
   given_back = max(@pending_use - progress.pending_use - @reported, 0.0)
   withheld = min(given_back, @uncounted)
   excess = @use_since(progress) + withheld - @pace
@@ -120,59 +116,8 @@ fn Pacer.count_from(edit self, progress: Progress) {
   @pace = 0.0
 }
 
-// Drops the pressure that's built up, and doesn't count the use so far against the coming round.
-pub fn Pacer.restart(edit self, progress: Progress) {
-  @pressure = min(@pressure, 0.0)
-  @count_from(progress)
-}
-
-// Carries the price over a change of budget. The last round is judged by the supply before any
-// `cut`, and on the larger scale, since the large steps of a small one would skew the pace each
-// time.
-pub fn Pacer.carry_on(edit self, progress: Progress, cut: Units) {
-  largest_use = max(@scale else 0.0, progress.largest_use)
-  @rescale(largest_use)
-  @step(Progress { ..progress, usable: progress.usable + F64(cut), largest_use })
-  @rescale(progress.largest_use)
-}
-
-// Takes up where an earlier state left off, as if the present budget had held since then. `share`
-// is the part of the rounds that were left then that has gone by. A cut leaves so little to go by
-// that the steps taken under it are far too large to keep.
-pub fn Pacer.resume(edit self, earlier: Pacer, progress: Progress, share: F64) {
-  used = earlier.use_since(progress)
-  excess = used - share * (used + progress.usable)
-
-  // The excess came in many typical uses, and not in a single large one.
-  typical = @coming_use(progress)
-  move = excess / typical * move_for(typical, typical, progress.usable)
-  @count_from(progress)
-  @pressure = earlier.pressure
-  @scale = earlier.scale
-  @uncounted = earlier.uncounted
-  @rescale(progress.largest_use)
-  @pressure = within_limits(@pressure + move, progress)
-}
-
-pub fn Pacer.raise_price_to(edit self, least: F64, progress: Progress) {
-  if least > 0.0 {
-    @pressure = max(@pressure, pressure_for(least, progress.largest_use))
-  }
-}
-
 // Leaves this round without a price. The pressure stays.
 pub fn Pacer.waive_price(edit self) { @price = 0.0 }
-
-// Spreads the same price over this use. A change of budget may let a larger option in or shut one
-// out, which is no reason for a new price.
-fn Pacer.rescale(edit self, largest_use: F64) {
-  scale = @scale else return
-  if @pressure > 0.0 and scale != largest_use {
-    @pressure = pressure_for(price_at(@pressure, scale), largest_use)
-  }
-
-  @scale = largest_use
-}
 
 // What has been used since this pacer's last round began.
 fn Pacer.use_since(self, progress: Progress) -> F64 {
@@ -205,8 +150,6 @@ fn highest_pressure(progress: Progress) -> F64 {
 
 fn price_at(pressure: F64, largest_use: F64) -> F64 { max(pressure, 0.0).expm1() / largest_use }
 
-fn pressure_for(price: F64, largest_use: F64) -> F64 { (price * largest_use).log1p() }
-
 pub fn Pacer.note_report(edit self, units: F64) {
   @reported += units
   @note_use(units)
@@ -237,11 +180,19 @@ fn Pacer.coming_use(self, progress: Progress) -> F64 {
   typical = min(@typical_use() else progress.largest_use, progress.peak_use)
 
   // An overdue ticket counts as a use of its worst case, and its report takes most of that back.
-  // Unless both steps are on one scale, they don't cancel, and the use drifts from the pace.
+  // Unless both steps go by one size of use, they don't cancel, and the use drifts from the pace.
   max(typical, progress.largest_hold)
 }
 
 // The claims are written in terms of these definitions, which are never compiled.
+
+// Whether no use and no pace are left to count, at this point in the plan.
+spec fn Pacer.has_counted_up_to(self, progress: Progress) -> Bool {
+  @spent == progress.spent
+    and identical(@pending_use, progress.pending_use)
+    and @reported == 0.0
+    and @pace == 0.0
+}
 
 // These ranges leave room for any amounts that fit in an Int.
 spec fn is_in_range(excess: F64, typical: F64, usable: F64) -> Bool {

@@ -1,6 +1,6 @@
-// Starts the given round of 100, with a budget of 1000 and so a pace of 10.
-fn Pacer.advance(edit self, round: Int, spent: Int) {
-  progress = Progress {
+// With a budget of 1000 for 100 rounds, the pace is 10.
+fn having_spent(spent: Int) -> Progress {
+  Progress {
     spent,
     pending_use: 0.0,
     usable: F64(1000 - spent),
@@ -8,8 +8,10 @@ fn Pacer.advance(edit self, round: Int, spent: Int) {
     largest_use: 20.0,
     peak_use: 20.0,
   }
+}
 
-  @start_round(progress, 100 - round)
+fn Pacer.advance(edit self, round: Int, spent: Int) {
+  @start_round(having_spent(spent), 100 - round)
 }
 
 test "the price rises while use is too fast, and falls to nothing when it stops" {
@@ -94,4 +96,16 @@ test "once huge uses are limited, they weigh no more than if they'd been small" 
 
   limited.limit_typical_use(3.0)
   expect limited == small
+}
+
+test "a round that a change of budget has counted isn't counted again" {
+  var revised = Pacer()
+  revised.advance(0, 0)
+  var plain = copy revised
+  revised.carry_on(having_spent(30), cut: 0)
+  counted = revised.pressure
+
+  revised.advance(1, 30)
+  plain.advance(1, 30)
+  expect counted > 0.0 and revised.pressure == counted and revised == plain
 }

@@ -4,15 +4,11 @@
 must only panic explicitly
 
 import ./arm { Arm, Estimate }
-import ./ledger { Ledger, Ticket, Units, fits }
+import ./ledger { Ledger, Ticket, fits }
 import ./outlook { Outlook }
-import ./pacer { Pacer, Progress }
+import ./pacer { Pacer, Revisions }
 import ./picks { Pick, best_that_fits, has_one_that_fits, is_open }
 import ./progress { demand_for, progress_of }
-import ./revisions { Revisions }
-
-// An option pays far less than another if it pays under this share as much for a unit.
-const far_less = 0.5
 
 pub type Policy {
   arms: List<Arm>,
@@ -87,7 +83,15 @@ pub fn Policy.propose(edit self, ledger: Ledger, listed: [Bool], rounds_left: In
   for resource in 0..@pacers.size {
     demand = demand_for(outlook, resource)
     progress = progress_of(outlook, resource, demand, @pacers[resource].typical_use())
-    if is_revised { @follow_budget(outlook, resource, progress) }
+    if is_revised {
+      @revisions[resource].adjust(
+        edit @pacers[resource],
+        outlook,
+        resource,
+        progress,
+        @last_top_reward,
+      )
+    }
 
     // Untried options are judged by the recent uses, so a dropout's would put off their trials.
     if has_dropouts { @pacers[resource].limit_typical_use(progress.peak_use) }
@@ -167,89 +171,6 @@ fn Policy.has_new_budget(self, ledger: Ledger) -> Bool {
 
   for resource, balance in ledger.balances {
     if balance.budget != @revisions[resource].budget { return true }
-  }
-
-  false
-}
-
-// Adjusts a resource's price, in the first round after its own budget or another's has changed.
-fn Policy.follow_budget(edit self, outlook: Outlook, resource: Size, progress: Progress) {
-  require outlook.supplies.size == @pacers.size and resource < @pacers.size
-  claim @pacers.size == old @pacers.size and identical(@arms, old @arms)
-
-  budget = outlook.supplies[resource].balance.budget
-  raise = budget - @revisions[resource].budget
-  if is_refill(outlook, resource, progress, raise) {
-    @reopen(outlook, resource, progress)
-  } else {
-    @pacers[resource].carry_on(progress, cut: max(-raise, 0))
-  }
-
-  @revisions[resource].note_budget(budget, @pacers[resource], outlook.rounds_left)
-}
-
-// Sets a resource's price after a refill.
-fn Policy.reopen(edit self, outlook: Outlook, resource: Size, progress: Progress) {
-  require outlook.supplies.size == @pacers.size and resource < @pacers.size
-  claim @pacers.size == old @pacers.size and identical(@arms, old @arms)
-
-  // Only new units earn a fresh start. If those that a cut took did too, every pause would forgive
-  // some use that's ahead of the pace.
-  new_units = outlook.supplies[resource].balance.budget - @revisions[resource].highest
-  if is_refill(outlook, resource, progress, new_units) {
-    @pacers[resource].restart(progress)
-  } else if @revisions[resource].cut is some(cut) {
-    share = 1.0 - F64(outlook.rounds_left) / F64(cut.rounds_left)
-    @pacers[resource].resume(cut.pacer, progress, share)
-  }
-
-  if @last_top_reward > 0.0 {
-    least = opening_price(outlook, resource, progress.usable) / @last_top_reward
-    @pacers[resource].raise_price_to(least, progress)
-  }
-}
-
-// The least that a unit should cost after a refill, in multiples of the scale. That's nothing,
-// unless a cheap start would let one option take units that are worth far more to another, which
-// could use them all. Then it's what that one pays for a unit, beyond what can be had without any.
-fn opening_price(outlook: Outlook, resource: Size, usable: F64) -> F64 {
-  require resource < outlook.supplies.size
-
-  var free_reward = 0.0
-  for option, prospect in outlook.prospects {
-    if not prospect.is_in_play() or outlook.need(option, resource).worst > 0 { continue }
-    free_reward = max(free_reward, prospect.mean_reward)
-  }
-
-  var best = 0.0, poorest = F64.infinity()
-  for option, prospect in outlook.prospects {
-    use = outlook.need(option, resource).known_use()
-    if use == 0.0 or not prospect.is_expected or not prospect.may_yet_fit { continue }
-    pay = (prospect.mean_reward - free_reward) / use
-    poorest = min(poorest, pay)
-    if prospect.possible_offers() >= usable / use { best = max(best, pay) }
-  }
-
-  if poorest < far_less * best { best } else { 0.0 }
-}
-
-// Whether a raise of this size changed the supply too much for its price to carry on.
-fn is_refill(outlook: Outlook, resource: Size, progress: Progress, raise: Int) -> Bool {
-  require resource < outlook.supplies.size
-
-  raise > 0 and (lets_one_in(outlook, resource, raise) or progress.was_refilled_by(raise))
-}
-
-// Whether this raise made enough of the resource for an option that lacked it. One that has never
-// been listed doesn't count.
-fn lets_one_in(outlook: Outlook, resource: Size, raise: Units) -> Bool {
-  require resource < outlook.supplies.size
-
-  remaining = outlook.supplies[resource].balance.remaining
-  for option, prospect in outlook.prospects {
-    worst = outlook.need(option, resource).worst
-    if worst == 0 or not prospect.has_been_listed { continue }
-    if remaining - raise < worst <= remaining { return true }
   }
 
   false
