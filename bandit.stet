@@ -316,7 +316,7 @@ pub fn Bandit.balances(self) -> [Balance] {
 pub fn Bandit.prices(self) -> [F64] {
   claim result.size == @plan.resources.size and every price in result { price != F64.infinity() }
 
-  @learner.prices
+  @learner.market.prices
 }
 
 // What each option has paid and used on average, in the plan's order, or none if it has no reports.

@@ -1,3 +1,5 @@
+import ./progress { demand_for, progress_of }
+
 // Gives the option one pick that's reported, as a round would if it chose that option.
 fn Policy.try_out(edit self, edit ledger: Ledger, option: Size, reward: F64, used: Int) {
   ticket = ledger.reserve(option)
@@ -13,7 +15,7 @@ fn Policy.next_usable(edit self, ledger: Ledger) -> F64 {
   }
 
   outlook = Outlook(@arms, ledger, @largest_reward, @trials, 10)
-  progress_of(outlook, 0, demand_for(outlook, 0), @pacers[0].typical_use()).usable
+  progress_of(outlook, 0, demand_for(outlook, 0), typical_use: none).usable
 }
 
 test "the pace leaves out the least headroom that an option needs, as far as that one pays" {
