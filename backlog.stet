@@ -26,6 +26,7 @@ pub type Backlog {
   // How many rounds each report took. Overdue ones are left out, or they'd come to look usual.
   waits: Tally,
 }
+  claim @has_had_overdue or @overdue_tickets.is_empty()
 
 pub fn Backlog.new() -> Backlog { Backlog { waits: Tally() } }
 
@@ -33,6 +34,8 @@ pub fn Backlog.overdue(self) -> Size { @overdue_tickets.size }
 
 // A ticket that becomes overdue stays so until it's settled.
 pub fn Backlog.start_round(edit self) {
+  claim @has_had_overdue == (old @has_had_overdue or @overdue() > 0)
+
   @round += 1.0
   while @queue.first() is some(ticket) {
     decreases @queue.size

@@ -20,7 +20,7 @@ pub type Market {
   claim every price in @prices { price != F64.infinity() }
 
 pub fn Market.new(balances: [Balance]) -> Market {
-  claim result.prices.size == balances.size
+  claim result.prices.size == balances.size and result.counts_all_use()
 
   Market {
     prices: balances.map(_ => 0.0),
@@ -33,6 +33,7 @@ pub fn Market.new(balances: [Balance]) -> Market {
 pub fn Market.start_round(edit self, outlook: Outlook) {
   require outlook.supplies.size == @prices.size
   claim @prices.size == old @prices.size
+  claim if (old self).counts_all_use() and not outlook.has_had_overdue() { @counts_all_use() }
 
   if outlook.top_reward > 0.0 { @last_top_reward = outlook.top_reward }
   is_revised = @has_new_budget(outlook)
@@ -70,6 +71,7 @@ fn Market.has_new_budget(self, outlook: Outlook) -> Bool {
 pub fn Market.note_report(edit self, used: [Int]) {
   require used.size == @prices.size
   claim identical(@prices, old @prices)
+  claim if (old self).counts_all_use() { @counts_all_use() }
 
   for resource, edit pacer in @pacers { pacer.note_report(F64(used[resource])) }
 }
@@ -104,4 +106,11 @@ pub fn Market.dearest(self, balances: [Balance]) -> Size? {
   }
 
   dearest
+}
+
+// The claims are written in terms of this definition, which is never compiled.
+
+pub spec fn Market.counts_all_use(self) -> Bool {
+  (every pacer in @pacers { pacer.counts_all_use() })
+    and every revisions in @revisions { revisions.counts_all_use() }
 }

@@ -69,11 +69,14 @@ pub fn Outlook.new(
   require arms.size == ledger.worst_cases.size
   proved require every arm in arms { arm.uses.size == ledger.balances.size }
   claim result.is_for(ledger)
+  claim if result.has_had_overdue() {
+    any arm in arms { arm.backlog.has_had_overdue }
+  }
 
   reward_scale = reward_scale_of(arms, largest_reward)
   var supplies = ledger.balances.map(balance => Supply { balance })
   var needs = List<Need>(), prospects = List<Prospect>()
-  needs.reserve(arms.size * supplies.size)
+  needs.reserve(arms.size.checked_mul(supplies.size) else panic("the worst cases fit in memory"))
   prospects.reserve(arms.size)
   for option, arm in arms {
     optimism = arm.optimism(trials)
@@ -215,4 +218,10 @@ fn should_fit(worst_case: [Units], supplies: [Supply]) -> Bool {
   }
 
   true
+}
+
+// The claims are written in terms of this definition, which is never compiled.
+
+pub spec fn Outlook.has_had_overdue(self) -> Bool {
+  any prospect in @prospects { prospect.has_had_overdue }
 }

@@ -32,8 +32,8 @@ pub type Pacer {
   // The use that the price is spread over, once any has been reported.
   priced_use: F64? = none,
   // Use that came while the pressure was at its limit, and that overdue tickets may yet give back.
-  // Giving it back mustn't let out pressure that it never added.
-  uncounted: F64 = 0.0,
+  // It's none until a ticket has been overdue.
+  uncounted: F64? = none,
   // The use that has been reported since the last step, which leaves out write-offs.
   reported: F64 = 0.0,
   recent_use: F64 = 0.0,
@@ -52,8 +52,9 @@ pub data Progress {
   largest_use: F64,
   // The most that one choice has used, of those that can still be made.
   peak_use: F64,
-  // The largest worst case of an option that can still be chosen, and has had an overdue ticket.
-  largest_hold: F64 = 0.0,
+  // The largest worst case among the options that can still be chosen and have had an overdue
+  // ticket, if there are any.
+  overdue_worst_case: F64? = none,
 }
 
 pub fn Pacer.new() -> Pacer { Pacer {} }
@@ -64,10 +65,18 @@ pub fn Pacer.start_round(edit self, progress: Progress, rounds_left: Int) {
   spec highest = highest_pressure(progress)
   spec use = F64(progress.spent - old @spent) + (progress.pending_use - old @pending_use)
   spec given_back = max(old @pending_use - progress.pending_use - old @reported, 0.0)
-  spec excess = use + min(given_back, old @uncounted) - old @pace
+  spec excess = if old @uncounted is some(uncounted) {
+    use + min(given_back, uncounted) - old @pace
+  } else {
+    use - old @pace
+  }
+
   spec typical = (old self).coming_use(progress)
   spec is_ordinary =
     is_in_range(excess, typical, progress.usable) and was.abs() <= 1000.0 and highest >= 0.0
+
+  // Until a ticket has been overdue, the excess is simply the use less the pace.
+  claim @counts_all_use() == ((old self).counts_all_use() and progress.overdue_worst_case is none)
 
   // The pressure never moves against the use, except to get back within its limits.
   claim if is_ordinary and excess >= 0.0 { @pressure >= min(was, highest) }
@@ -97,16 +106,35 @@ pub fn Pacer.start_round(edit self, progress: Progress, rounds_left: Int) {
 fn Pacer.count_last_round(edit self, progress: Progress) {
   claim @has_counted_up_to(progress)
 
-  given_back = max(@pending_use - progress.pending_use - @reported, 0.0)
-  withheld = min(given_back, @uncounted)
-  excess = @use_since(progress) + withheld - @pace
+  // Units that never raised the pressure mustn't let any out when they come back.
+  returned = @returned_uncounted(progress)
+  excess = @use_since(progress) + returned - @pace
   move = move_for(excess, @coming_use(progress), progress.usable)
-  overflow = min(@pressure + move - highest_pressure(progress), move)
-  if progress.largest_hold > 0.0 and overflow > 0.0 { @uncounted += excess * (overflow / move) }
 
-  @uncounted = min(@uncounted - withheld, progress.pending_use)
-  @pressure = within_limits(@pressure + move, progress)
+  // An overdue ticket counts as its worst case, and most of that usually comes back. Any other use
+  // that the limit hides is real, so there's no need to remember it.
+  if progress.overdue_worst_case is not none {
+    @uncounted = (@uncounted else 0.0) + excess * share_over_limit(@pressure, move, progress)
+  }
+
+  // No more can still come back than the pending tickets count for.
+  @uncounted = @uncounted.map(units => min(units - returned, progress.pending_use))
+  @pressure = moved(@pressure, move, progress)
   @count_from(progress)
+}
+
+// How much of the uncounted use has come back since the last round began. Pending use that was
+// reported as spent hasn't.
+fn Pacer.returned_uncounted(self, progress: Progress) -> F64 {
+  uncounted = @uncounted else return 0.0
+  given_back = max(@pending_use - progress.pending_use - @reported, 0.0)
+  min(given_back, uncounted)
+}
+
+// The share of an upward move that the upper limit cuts off.
+fn share_over_limit(pressure: F64, move: F64, progress: Progress) -> F64 {
+  overflow = min(pressure + move - highest_pressure(progress), move)
+  if overflow > 0.0 { overflow / move } else { 0.0 }
 }
 
 fn Pacer.count_from(edit self, progress: Progress) {
@@ -139,8 +167,18 @@ fn move_for(excess: F64, typical: F64, usable: F64) -> F64 {
   gain * excess / (size * max(usable, size)).sqrt()
 }
 
-fn within_limits(pressure: F64, progress: Progress) -> F64 {
-  max(min(pressure, highest_pressure(progress)), lowest_pressure)
+// The pressure after this move, within its limits.
+fn moved(pressure: F64, move: F64, progress: Progress) -> F64 {
+  spec highest = highest_pressure(progress)
+
+  claim if pressure.abs() <= 1000.0 and move.abs() <= 10.0 and highest >= 0.0 {
+    (if move >= 0.0 { result >= min(pressure, highest) })
+      and (if move <= 0.0 { result <= max(pressure, lowest_pressure) })
+      and (if move >= 1e-10 and pressure < highest { result > pressure })
+      and (if move <= -1e-10 and pressure > lowest_pressure { result < pressure })
+  }
+
+  max(min(pressure + move, highest_pressure(progress)), lowest_pressure)
 }
 
 // Pressure beyond what stops even the least use would only delay the price's coming down.
@@ -181,10 +219,13 @@ fn Pacer.coming_use(self, progress: Progress) -> F64 {
 
   // An overdue ticket counts as a use of its worst case, and its report takes most of that back.
   // Unless both steps go by one size of use, they don't cancel, and the use drifts from the pace.
-  max(typical, progress.largest_hold)
+  if progress.overdue_worst_case is some(worst) { max(typical, worst) } else { typical }
 }
 
 // The claims are written in terms of these definitions, which are never compiled.
+
+// Whether every unit that's used or given back moves the pressure.
+pub spec fn Pacer.counts_all_use(self) -> Bool { @uncounted is none }
 
 // Whether no use and no pace are left to count, at this point in the plan.
 spec fn Pacer.has_counted_up_to(self, progress: Progress) -> Bool {

@@ -109,3 +109,18 @@ test "a round that a change of budget has counted isn't counted again" {
   plain.advance(1, 30)
   expect counted > 0.0 and revised.pressure == counted and revised == plain
 }
+
+test "units that were taken at the upper limit only let pressure out if no ticket was overdue" {
+  overdue_worst_case = each<F64?>(none, 20.0)
+  var pacer = Pacer(), progress = Progress { ..having_spent(0), overdue_worst_case }
+  for round in 0..40 {
+    progress.pending_use = 100.0 * F64(round)
+    pacer.start_round(progress, 10_000)
+  }
+
+  expect pacer.pressure == highest_pressure(progress)
+  progress.pending_use -= 100.0
+  pacer.start_round(progress, 10_000)
+  let_out = highest_pressure(progress) - pacer.pressure
+  expect if overdue_worst_case is none { let_out > 0.5 } else { let_out < 0.01 }
+}

@@ -19,6 +19,9 @@ pub type Policy {
 }
   claim every arm in @arms { arm.uses.size == @market.prices.size }
 
+  // Until a ticket has been overdue, `Pacer.start_round`'s claims leave out no units.
+  claim @market.counts_all_use() or any arm in @arms { arm.backlog.has_had_overdue }
+
 // `binding` is the position of the resource that binds, if one does.
 pub data Proposal { pick: Pick, binding: Size? }
 

@@ -29,11 +29,12 @@ pub fn progress_of(
   typical_use: F64?,
 ) -> Progress {
   require resource < outlook.supplies.size
+  claim outlook.has_had_overdue() or result.overdue_worst_case is none
 
   supply = outlook.supplies[resource]
   remaining = F64(supply.balance.remaining)
   var least_use = 1.0, largest_use = 1.0, peak_use = 1.0, smallest_mean = F64.infinity()
-  var largest_hold = 0.0
+  var overdue_worst_case: F64? = none
   for option, prospect in outlook.prospects {
     need = outlook.need(option, resource)
     if need.worst == 0 { continue }
@@ -48,7 +49,9 @@ pub fn progress_of(
     if prospect.is_tried and has_room {
       largest_use = max(largest_use, need.expected_use())
       peak_use = max(peak_use, need.peak)
-      if prospect.has_had_overdue { largest_hold = max(largest_hold, F64(need.worst)) }
+      if prospect.has_had_overdue {
+        overdue_worst_case = max(overdue_worst_case else 0.0, F64(need.worst))
+      }
     }
 
     hoped = need.optimistic_use(typical_use)
@@ -65,7 +68,7 @@ pub fn progress_of(
     least_use,
     largest_use,
     peak_use: max(peak_use, largest_use),
-    largest_hold,
+    overdue_worst_case,
   }
 }
 

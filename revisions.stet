@@ -48,6 +48,11 @@ pub fn Revisions.adjust(
   top_reward: F64,
 ) {
   require resource < outlook.supplies.size
+  claim if (old self).counts_all_use()
+      and (old pacer).counts_all_use()
+      and progress.overdue_worst_case is none {
+    @counts_all_use() and pacer.counts_all_use()
+  }
 
   budget = outlook.supplies[resource].balance.budget
   adjustment = @adjustment(outlook, resource, progress)
@@ -179,7 +184,7 @@ fn Pacer.resume(edit self, cut: Cut, progress: Progress, rounds_left: Int) {
   @priced_use = cut.pacer.priced_use
   @uncounted = cut.pacer.uncounted
   @spread_price_over(progress.largest_use)
-  @pressure = within_limits(@pressure + move, progress)
+  @pressure = moved(@pressure, move, progress)
 }
 
 fn Pacer.raise_price_to(edit self, least: F64, progress: Progress) {
@@ -201,3 +206,10 @@ fn Pacer.spread_price_over(edit self, largest_use: F64) {
 
 // The inverse of `price_at`.
 fn pressure_for(price: F64, largest_use: F64) -> F64 { (price * largest_use).log1p() }
+
+// The claims are written in terms of this definition, which is never compiled.
+
+// Whether any pacer that a refill could go back to counts all use.
+pub spec fn Revisions.counts_all_use(self) -> Bool {
+  if @cut is some(cut) { cut.pacer.counts_all_use() } else { true }
+}
