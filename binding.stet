@@ -27,12 +27,19 @@ pub fn binding_resource(
 fn favorites_shortage(ledger: Ledger, listed: [Bool], arms: [Arm]) -> Size? {
   require listed.size == ledger.worst_cases.size and arms.size == listed.size
 
-  rewards = List.filled_by(arms.size, option => {
-    if listed[option] { arms[option].reward.mean() else F64.infinity() } else { 0.0 }
-  })
+  var favorite: Size? = none, best = 0.0
+  for option, arm in arms {
+    if not listed[option] { continue }
 
-  favorite = try rewards.find_max_by(reward => reward)
-  if rewards[favorite] > 0.0 { ledger.shortage(favorite) } else { none }
+    // An option with no reports might be the best of all.
+    reward = arm.reward.mean() else return ledger.shortage(option)
+    if reward > best {
+      favorite = option
+      best = reward
+    }
+  }
+
+  ledger.shortage(try favorite)
 }
 
 // The resource that keeps out the most listed options, if any does.

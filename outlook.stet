@@ -9,14 +9,14 @@ import ./ledger { Balance, Ledger, Units }
 pub type Outlook {
   // This includes the round itself.
   pub readonly rounds_left: Int,
-  // The rewards here are in multiples of this.
+  // The rewards in an outlook are in multiples of this.
   pub readonly reward_scale: F64,
   // The most that can be hoped for from an expected option that fits, or zero. If prices went by
   // this round's list, a unit would be cheap whenever the good options are missing.
   pub readonly top_reward: F64,
   pub readonly prospects: List<Prospect>,
   pub readonly supplies: List<Supply>,
-  // Each option's needs in turn. A list for each option would slow a small plan's rounds.
+  // All the needs for each resource in turn, which is the order that they're mostly read in.
   needs: List<Need>,
 }
   claim @needs.size == @prospects.size * @supplies.size
@@ -75,19 +75,26 @@ pub fn Outlook.new(
 
   reward_scale = reward_scale_of(arms, largest_reward)
   var supplies = ledger.balances.map(balance => Supply { balance })
-  var needs = List<Need>(), prospects = List<Prospect>()
-  needs.reserve(arms.size.checked_mul(supplies.size) else panic("the worst cases fit in memory"))
+  size = arms.size.checked_mul(supplies.size) else panic("the worst cases fit in memory")
+  var needs = List.filled(size, Need { worst: 0 }), prospects = List<Prospect>()
   prospects.reserve(arms.size)
   for option, arm in arms {
     optimism = arm.optimism(trials)
-    for resource, edit supply in supplies {
-      need = need_of(arm, resource, ledger.worst_cases[option][resource], optimism)
+    var affordable_rounds = F64(rounds_left)
+    for resource, worst in ledger.worst_cases[option] {
+      if worst == 0 { continue }
+      need = need_of(arm, resource, worst, optimism)
+      edit supply = supplies[resource]
       if arm.pending > 0 { supply.pending_use += pending_use(arm, need) }
-      needs.push(need)
+      use = need.known_use()
+      if use > 0.0 {
+        affordable_rounds = min(affordable_rounds, supply.unspent() / use)
+      }
+
+      needs[resource * arms.size + option] = need
     }
 
-    affordable = affordable_rounds(needs.last_items(supplies.size), supplies, rounds_left)
-    prospects.push(prospect_of(arm, optimism, reward_scale, affordable, rounds_left))
+    prospects.push(prospect_of(arm, optimism, reward_scale, affordable_rounds, rounds_left))
   }
 
   // What fits depends on the pending picks of all the options.
@@ -103,7 +110,7 @@ pub fn Outlook.new(
 pub fn Outlook.need(self, option: Size, resource: Size) -> read Need {
   require option < @prospects.size and resource < @supplies.size
 
-  @needs[option * @supplies.size + resource]
+  @needs[resource * @prospects.size + option]
 }
 
 fn Supply.unspent(self) -> F64 { F64(@balance.budget - @balance.spent) }
@@ -142,6 +149,7 @@ fn reward_scale_of(arms: [Arm], largest_reward: F64) -> F64 {
   for arm in arms {
     if not arm.presence.is_expected() { continue }
     gain = max(gain, arm.gains.peak)
+    if gain > 0.0 { continue }
     peak = arm.assumed_rewards().peak
     if peak > 0.0 { least_peak = min(least_peak, peak) }
   }
@@ -187,7 +195,6 @@ fn prospect_of(
 fn need_of(arm: Arm, resource: Size, worst: Units, optimism: F64) -> Need {
   require resource < arm.uses.size
 
-  if worst == 0 { return Need { worst } }
   assumed = arm.assumed_uses(resource, worst)
   lower_bound = if arm.presence.is_expected() { assumed.lower_bound(optimism) } else { none }
   Need { worst, peak: arm.uses[resource].peak, mean: assumed.mean(), lower_bound }
@@ -196,18 +203,6 @@ fn need_of(arm: Arm, resource: Size, worst: Units, optimism: F64) -> Need {
 fn pending_use(arm: Arm, need: Need) -> F64 {
   overdue = F64(arm.backlog.overdue())
   overdue * F64(need.worst) + (F64(arm.pending) - overdue) * need.expected_use()
-}
-
-fn affordable_rounds(needs: [Need], supplies: [Supply], rounds_left: Int) -> F64 {
-  require needs.size == supplies.size
-
-  var rounds = F64(rounds_left)
-  for resource, supply in supplies {
-    use = needs[resource].known_use()
-    if use > 0.0 { rounds = min(rounds, supply.unspent() / use) }
-  }
-
-  rounds
 }
 
 fn should_fit(worst_case: [Units], supplies: [Supply]) -> Bool {
