@@ -40,7 +40,7 @@ pub fn Arm.start_round(edit self, is_listed: Bool, anything_fits: Bool) {
 }
 
 pub fn Arm.note_offer(edit self, ticket: Ticket) {
-  @pending = Size.of(@pending + 1) else panic("the pending offers fit in memory")
+  @pending += 1
   @backlog.note_offer(ticket.number)
 }
 

@@ -121,7 +121,7 @@ pub fn Ledger.reserve(edit self, option: Size) -> Ticket {
 }
 
 // Returns the option that a pending ticket was issued for.
-pub fn Ledger.option_of(self, ticket: Ticket) -> Size fails Refusal {
+fn Ledger.option_of(self, ticket: Ticket) -> Size fails Refusal {
   @pending.get(ticket.number) else {
     fail if 0 <= ticket.number < @issued { Refusal.already_settled } else { Refusal.unknown_ticket }
   }

@@ -111,8 +111,8 @@ fn Pacer.count_last_round(edit self, progress: Progress) {
   excess = @use_since(progress) + returned - @pace
   move = move_for(excess, @coming_use(progress), progress.usable)
 
-  // An overdue ticket counts as its worst case, and most of that usually comes back. Any other use
-  // that the limit hides is real, so there's no need to remember it.
+  // An overdue ticket counts as its worst case, and most of that usually comes back. So once there
+  // has been one, the use that the limit hides has to be remembered.
   if progress.overdue_worst_case is not none {
     @uncounted = (@uncounted else 0.0) + excess * share_over_limit(@pressure, move, progress)
   }

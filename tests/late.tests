@@ -94,8 +94,8 @@ test "offers go on to the end if the reports stop coming" (
   expect run.offers_by_block().all(offers => offers > 0)
 }
 
-// Counting every pending ticket at its worst case would also make supplies last, at this one's
-// cost.
+// Only an overdue ticket should count as its worst case. If these tickets did, they'd look a
+// hundred times as costly as they are, and the price would rise for no reason.
 test "reports that only come at uneven times don't hold offers back" {
   var rng = random.new(each(0..3))
   uneven = play_alone(100_000, job(delays: List.filled_by(10_000, _ => rng.below(41))))

@@ -335,9 +335,9 @@ test "the last units go to an option that needs less headroom, if it pays nearly
   expect run.expected_reward() > 0.97 * best and run.offers_between(3600, 4000) > 80
 }
 
-// The first two rows are from the version before lists, and the last from the first that judged a
-// loser by its mean. One changed answer would shift every later draw.
-test "a program that gives no lists gets the answers and prices that it always did" {
+// These figures were recorded from the package itself, so they show that nothing has changed, and
+// not that it's right. One changed answer would shift every later draw.
+test "three plans get exactly the offers and prices that were recorded for them" {
   (world, offers, prices) = each<(World, List<Int>, List<F64>)>(
     (shop(delay: 20), [4025, 4128, 52, 1795], [0.004821603950684916, 0.8232976144629776]),
     (
