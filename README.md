@@ -178,10 +178,10 @@ The proofs cover the books, and which options can be offered.
 Three more proofs cover steps inside the learner, and stop short of what you see.
 - For each option, it waits for as many outcomes as there are pending tickets. An accepted report adds one to its own option's count, and no other call changes any recorded rewards or uses.
 - Of the listed options that fit, it picks the one with the highest score above zero, and the earliest of those that tie.
-- For realistic amounts, each round's correction of a price is upward if use is ahead of the pace, and downward if it's behind, except at a limit or for a tiny gap. That covers all of the use in a plan that has had no overdue ticket. After one, it leaves out some units that pending tickets give back. The price that you see can still move the other way, since it also follows the estimates and changes of budget.
+- For realistic amounts, each round's correction of a price is upward if use is ahead of the pace, and downward if it's behind, except at a limit or for a tiny gap. That covers all of the use in a plan that has had no overdue ticket. After one, it leaves out some units that pending tickets give back. It doesn't cover what a change of budget does to a price, and the price that you see also follows the estimates, so that can still move the other way.
 
 ## What's only tested
-That supplies last and go to the best options, or that anything is offered at all, is only tested. So are the estimates, the scores, the measuring of use and pace, which tickets are overdue, and the prices themselves, including that none is negative or NaN. Tests alone also cover which resource is named when something fits, the reasons for any other refusals, and the wording of them all.
+That supplies last and go to the best options, or that anything is offered at all, is only tested. So are the estimates, the scores, the measuring of use and pace, which tickets are overdue, and the prices themselves, including how they follow lists and budgets, and that none is negative or NaN. Tests alone also cover which resource is named when something fits, the reasons for any other refusals, and the wording of them all.
 
 Simulated plans have to earn 95% of what the best steady mix of options would, for someone who knows the odds. The bar is 88% where the budget covers only one round in four, 90% where each promotion is open to half of the visitors, and from 92% down to 60% for the late reports above.
 
